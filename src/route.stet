@@ -28,7 +28,7 @@ pub fn Route.through(stops: [Village]) -> Route? {
 }
 
 pub fn Route.direct(from: Village, to: Village) -> Route {
-  claim result.from() == from and result.to() == to and not result.is_detour()
+  claim result.runs(from, to) and not result.is_detour()
 
   if from == to { return Route { stops: [from], links: [] } }
   Route { stops: [from, to], links: [Link.between(from, to)] }
@@ -36,6 +36,7 @@ pub fn Route.direct(from: Village, to: Village) -> Route {
 
 pub fn Route.from(self) -> Village { @stops[0] }
 pub fn Route.to(self) -> Village { @stops[@stops.size - 1] }
+pub fn Route.runs(self, from: Village, to: Village) -> Bool { @from() == from and @to() == to }
 pub fn Route.is_detour(self) -> Bool { @stops.size > 2 }
 
 // The exchanges that the call only passes through.

@@ -1,0 +1,73 @@
+// What the player has built: wires, operators, and each exchange's list of detours.
+import ./route { Route }
+import ./valley { Link, Village, link_count, village_count }
+
+pub const calls_per_operator = 5
+
+pub type Network {
+  circuits_by_link: [Size; link_count],
+  operators_by_village: [Size; village_count],
+  // By the caller's village and the callee's, in the order that they're tried.
+  detours: Map<(Village, Village), List<Route>>,
+}
+  claim every ends, listed in @detours {
+    every detour in listed { detour.runs(ends.0, ends.1) }
+  }
+
+// The company starts with an operator in each village, and no wires.
+pub fn Network.new() -> Network {
+  Network {
+    circuits_by_link: [0; link_count],
+    operators_by_village: [1; village_count],
+    detours: Map(),
+  }
+}
+
+pub fn Network.circuits(self, link: Link) -> Size { @circuits_by_link[Int(link)] }
+pub fn Network.operators(self, village: Village) -> Size { @operators_by_village[Int(village)] }
+
+// How many calls the village's exchange can carry at once.
+pub fn Network.call_limit(self, village: Village) -> Int {
+  @operators(village) * calls_per_operator
+}
+
+pub fn Network.set_circuits(edit self, link: Link, count: Size) {
+  @circuits_by_link[Int(link)] = count
+}
+
+pub fn Network.set_operators(edit self, village: Village, count: Size) {
+  @operators_by_village[Int(village)] = count
+}
+
+// Replaces what the exchange at `from` tries for calls to `to`.
+pub fn Network.set_detours(edit self, from: Village, to: Village, detours: [Route]) {
+  require detours.all(detour => detour.runs(from, to))
+
+  // The direct line comes first, and then the player's detours in the player's order.
+  claim @routes(from, to) == [Route.direct(from, to)] + detours
+
+  // Every other list is left alone, including the one for calls the other way.
+  claim every a: Village {
+    every b: Village {
+      if a != from or b != to { @detours_for(a, b) == (old self).detours_for(a, b) }
+    }
+  }
+
+  @detours[(from, to)] = detours
+}
+
+pub fn Network.detours_for(self, from: Village, to: Village) -> [Route] {
+  if @detours.get((from, to)) is some(listed) { listed } else { [] }
+}
+
+// All that an operator tries for a call, in order.
+pub fn Network.routes(self, from: Village, to: Village) -> List<Route> {
+  claim result.size > 0 and every route in result { route.runs(from, to) }
+
+  [Route.direct(from, to)] + @detours_for(from, to)
+}
+
+// The first link of the route that has no wire at all.
+pub fn Network.missing_wire(self, route: Route) -> Link? {
+  route.links.first_where(link => @circuits(link) == 0)
+}
