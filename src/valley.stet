@@ -1,13 +1,13 @@
 // The six villages, and the fifteen links along which wires can be strung between them.
 
 // Each village has one exchange. Their initials differ, so that one letter names a village.
-pub table Village | title: Str | initial: Str {
-  ashby           | "Ashby"    | "A"
-  bramley         | "Bramley"  | "B"
-  coldwell        | "Coldwell" | "C"
-  dunmere         | "Dunmere"  | "D"
-  elmstead        | "Elmstead" | "E"
-  foxley          | "Foxley"   | "F"
+pub table Village | title: Str | initial: Str | households: Int {
+  ashby           | "Ashby"    | "A"          | 60
+  bramley         | "Bramley"  | "B"          | 40
+  coldwell        | "Coldwell" | "C"          | 70
+  dunmere         | "Dunmere"  | "D"          | 50
+  elmstead        | "Elmstead" | "E"          | 45
+  foxley          | "Foxley"   | "F"          | 35
 }
 
 // A link has no direction: calls both ways share its circuits.
