@@ -1,0 +1,184 @@
+// The calls in progress on a network, and how the operators put a new one through.
+import ./network { Network }
+import ./people { Person }
+import ./route { Route }
+import ./valley { Link, Village, link_count, village_count }
+
+pub type Obstacle = no_wire(Link) | operators_busy(Village) | circuits_busy(Link)
+
+pub data BlockedRoute { route: Route, obstacle: Obstacle }
+
+pub type Outcome =
+  | connected(Route)
+  | engaged(Route)  // The route was clear, but the callee was on another call.
+  | lost            // Every route was blocked.
+
+// `blocked` has the routes that were tried in vain, in the order that they were tried.
+pub data Attempt { blocked: List<BlockedRoute>, outcome: Outcome }
+
+pub data Call { caller: Person, callee: Person, route: Route }
+
+fn Call.involves(self, person: Person) -> Bool { @caller == person or @callee == person }
+
+pub type Switchboard {
+  pub readonly network: Network,
+  pub readonly calls: List<Call>,
+  calls_by_link: [Int; link_count],
+  calls_by_village: [Int; village_count],
+}
+  // Each call holds one circuit on every link of its route, and nothing else holds any.
+  claim every link: Link { @circuits_in_use(link) == calls_over(@calls, link) }
+  claim every village: Village { @calls_minded(village) == calls_through(@calls, village) }
+  // No wire and no exchange carries more than it can.
+  claim every link: Link { calls_over(@calls, link) <= @network.circuits(link) }
+  claim every village: Village {
+    calls_through(@calls, village) <= @network.call_limit(village)
+  }
+  // Nobody is on two calls at once.
+  claim every person: Person { @calls.count(call => call.involves(person)) <= 1 }
+
+spec fn calls_over(calls: [Call], link: Link) -> Int {
+  calls.count(call => call.route.links.has(link))
+}
+
+spec fn calls_through(calls: [Call], village: Village) -> Int {
+  calls.count(call => call.route.stops.has(village))
+}
+
+spec fn Switchboard.is_clear(self, route: Route) -> Bool {
+  (every link in route.links { calls_over(@calls, link) < @network.circuits(link) })
+    and every stop in route.stops { calls_through(@calls, stop) < @network.call_limit(stop) }
+}
+
+spec fn Switchboard.is_in_the_way(self, obstacle: Obstacle, route: Route) -> Bool {
+  match obstacle {
+    :no_wire(link) => route.links.has(link) and @network.circuits(link) == 0
+    :operators_busy(stop) =>
+      route.stops.has(stop) and calls_through(@calls, stop) == @network.call_limit(stop)
+    :circuits_busy(link) => route.links.has(link)
+      and calls_over(@calls, link) == @network.circuits(link)
+      and @network.circuits(link) > 0
+  }
+}
+
+pub fn Switchboard.new(take network: Network) -> Switchboard {
+  Switchboard {
+    network,
+    calls: [],
+    calls_by_link: [0; link_count],
+    calls_by_village: [0; village_count],
+  }
+}
+
+pub fn Switchboard.circuits_in_use(self, link: Link) -> Int { @calls_by_link[Int(link)] }
+pub fn Switchboard.calls_minded(self, village: Village) -> Int { @calls_by_village[Int(village)] }
+
+pub fn Switchboard.is_talking(self, person: Person) -> Bool {
+  @calls.any(call => call.involves(person))
+}
+
+fn Switchboard.obstacle(self, route: Route) -> Obstacle? {
+  claim if result is some(found) { @is_in_the_way(found, route) } else { @is_clear(route) }
+
+  // A missing wire is named first, since no amount of waiting would mend it.
+  if @network.missing_wire(route) is some(link) { return :no_wire(link) }
+  for stop in route.stops {
+    if @calls_minded(stop) == @network.call_limit(stop) { return :operators_busy(stop) }
+  }
+
+  for link in route.links {
+    if @circuits_in_use(link) == @network.circuits(link) { return :circuits_busy(link) }
+  }
+
+  none
+}
+
+// Whether the attempt went down the list in order, passed over only routes that were really
+// blocked, and stopped at the first clear one.
+spec fn Switchboard.follows_list(self, attempt: Attempt, routes: [Route]) -> Bool {
+  tried = attempt.blocked.size
+  tried <= routes.size
+    and (every at, blocked in attempt.blocked {
+      blocked.route == routes[at] and @is_in_the_way(blocked.obstacle, blocked.route)
+    })
+    and match attempt.outcome {
+      :connected(route) | :engaged(route) =>
+        tried < routes.size and route == routes[tried] and @is_clear(route)
+      :lost => tried == routes.size
+    }
+}
+
+fn Switchboard.try_routes(self, routes: [Route], callee: Person) -> Attempt {
+  claim @follows_list(result, routes)
+  claim if result.outcome is not :lost { (result.outcome is :engaged(_)) == @is_talking(callee) }
+
+  var blocked = List<BlockedRoute>()
+  for route in routes {
+    obstacle = @obstacle(route) else {
+      outcome: Outcome = if @is_talking(callee) { :engaged(route) } else { :connected(route) }
+      return Attempt { blocked, outcome }
+    }
+
+    blocked.push(BlockedRoute { route, obstacle })
+  }
+
+  Attempt { blocked, outcome: :lost }
+}
+
+pub fn Switchboard.place(edit self, caller: Person, callee: Person) -> Attempt {
+  require caller != callee, not @is_talking(caller)
+  claim (old self).follows_list(result, (old @network).routes(caller.village(), callee.village()))
+
+  // A failed call always has something to blame, and only a connected one holds anything.
+  claim match result.outcome {
+    :connected(route) => @calls == old @calls + [Call { caller, callee, route }]
+    :engaged(_) => (old self).is_talking(callee) and identical(self, old self)
+    :lost => result.blocked.size > 0 and identical(self, old self)
+  }
+
+  // Nobody is put through to the wrong village.
+  claim if result.outcome is :connected(route) { route.runs(caller.village(), callee.village()) }
+  claim identical(@network, old @network)
+
+  attempt = @try_routes(@network.routes(caller.village(), callee.village()), callee)
+  if attempt.outcome is :connected(route) {
+    add_to_links(edit @calls_by_link, route, 1)
+    add_to_stops(edit @calls_by_village, route, 1)
+    @calls.push(Call { caller, callee, route })
+  }
+
+  attempt
+}
+
+// Ends this person's call, and no other.
+pub fn Switchboard.hang_up(edit self, person: Person) {
+  require @is_talking(person)
+  claim not @is_talking(person)
+  claim any at, call in old @calls {
+    call.involves(person) and @calls == (old @calls)[..at] + (old @calls)[at + 1..]
+  }
+
+  claim identical(@network, old @network)
+
+  at = @calls.find_where(call => call.involves(person)) else panic("they're on a call")
+  ended = @calls.remove(at)
+  prove @calls.count(call => call.involves(person)) == 0
+  add_to_links(edit @calls_by_link, ended.route, -1)
+  add_to_stops(edit @calls_by_village, ended.route, -1)
+}
+
+fn add_to_links(edit counts: [Int; link_count], route: Route, change: Int) {
+  claim every link: Link {
+    counts[Int(link)] == (old counts)[Int(link)] + if route.links.has(link) { change } else { 0 }
+  }
+
+  for link in route.links { counts[Int(link)] += change }
+}
+
+fn add_to_stops(edit counts: [Int; village_count], route: Route, change: Int) {
+  claim every stop: Village {
+    counts[Int(stop)] == (old counts)[Int(stop)] + if route.stops.has(stop) { change } else { 0 }
+  }
+
+  for stop in route.stops { counts[Int(stop)] += change }
+}
