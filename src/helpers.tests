@@ -1,5 +1,8 @@
 // Short ways for tests to write routes and networks.
+import random
+import ./day { Community }
 import ./network { Network }
+import ./people { Friendships, everyone }
 import ./route { Route }
 import ./valley { Link, Village }
 
@@ -16,4 +19,22 @@ pub fn mesh(circuits: Size, operators: Size) -> Network {
   for link in Link.all { network.set_circuits(link, circuits) }
   for village in Village.all { network.set_operators(village, operators) }
   network
+}
+
+// Has every exchange try each of the four ways that pass through one other village.
+pub fn with_every_detour(take network: Network) -> Network {
+  for from in Village.all {
+    for to in Village.all {
+      network.set_detours(from, to, Village.all.filter_map(via => Route.through([from, via, to])))
+    }
+  }
+
+  network
+}
+
+// One household in every `spacing` has a telephone, and so do the founders.
+pub fn community_of(seed: Int, spacing: Int) -> Community {
+  var rng = random.new(seed)
+  subscribers = everyone().filter(person => person.is_founder() or Int(person) % spacing == 0)
+  Community { friendships: Friendships.new(edit rng), subscribers: Set.of(subscribers) }
 }
