@@ -3,9 +3,11 @@ import random { Rng }
 import ./network { Network }
 import ./people { Friendships, Person, population }
 import ./switchboard { Attempt, Switchboard }
+import ./valley { Village }
 
 // Times are in minutes after midnight.
 const morning = 8 * 60
+const noon = 12 * 60
 const evening = 19 * 60
 
 // Each exchange in the middle of a route makes the line fainter, so people repeat themselves.
@@ -13,6 +15,8 @@ pub const minutes_per_extra_exchange = 2
 
 pub table Purpose | shortest: Int | longest: Int | most_tries: Int {
   chat            | 3             | 9            | 3
+  trade           | 4             | 10           | 4
+  news            | 5             | 12           | 6
 }
 
 pub type Sequel = talks_until(Int) | tries_again | gives_up
@@ -28,9 +32,13 @@ pub data Entry {
   sequel: Sequel,
 }
 
-pub data DayLog { entries: List<Entry> = [] }
+pub data DayLog { entries: List<Entry> = [], heard_news: Set<Person> = Set() }
 
-pub data DayPlan { seed: u64 }
+// The village's founders hear it first. `eagerness` is the chance that someone who has heard it
+// rings any one friend.
+pub data News { village: Village, minute: Int, eagerness: F64 }
+
+pub data DayPlan { seed: u64, market: Village? = none, news: News? = none }
 
 // Who knows whom, and who has a telephone.
 pub data Community { friendships: Friendships, subscribers: Set<Person> }
@@ -51,7 +59,7 @@ type Wish {
   rng: Rng,
 }
 
-type Action = hang_up(Person) | ring(Wish)
+type Action = hang_up(Person) | hear(listener: Person, teller: Person?) | ring(Wish)
 type Event { minute: Int, serial: Int, action: Action }
 
 // Within a minute, calls end before others begin.
@@ -73,6 +81,7 @@ pub fn play(plan: DayPlan, community: Community, network: Network) -> DayLog {
   while day.agenda.pop(is_sooner) is some(event) {
     match event.action {
       :hang_up(caller) => day.board.hang_up(caller)
+      :hear(listener, teller) => day.hear(event.minute, listener, teller)
       :ring(wish) => day.ring(event.minute, wish)
     }
   }
@@ -90,7 +99,26 @@ fn Day.plan_calls(edit self) {
   for caller in community.subscribers {
     for friend in community.friends_on_the_line(caller) {
       @consider(caller, friend, :chat, chance: 0.6, from: morning, until: evening)
+      if @plan.market == friend.village() {
+        @consider(caller, friend, :trade, chance: 0.9, from: morning, until: noon)
+      }
     }
+
+    if @plan.news is some(news) and caller.is_founder() and caller.village() == news.village {
+      @schedule(news.minute, :hear(caller, none))
+    }
+  }
+}
+
+// People pass the news on only the first time that they hear it. They can't tell who else knows, so
+// they may ring any friend but the one who told them.
+fn Day.hear(edit self, minute: Int, listener: Person, teller: Person?) {
+  if @log.heard_news.has(listener) { return }
+  @log.heard_news.add(listener)
+  news = @plan.news else panic("there's only something to hear on a day with news")
+  for friend in @community.friends_on_the_line(listener) {
+    if teller == friend { continue }
+    @consider(listener, friend, :news, chance: news.eagerness, from: minute + 1, until: minute + 40)
   }
 }
 
@@ -123,7 +151,10 @@ fn Day.ring(edit self, minute: Int, take wish: Wish) {
   Wish { caller, callee, purpose, tries, .. } = wish
   @log.entries.push(Entry { minute, caller, callee, purpose, try_number: tries, attempt, sequel })
   match sequel {
-    :talks_until(end) => @schedule(end, :hang_up(caller))
+    :talks_until(end) => {
+      @schedule(end, :hang_up(caller))
+      if purpose is :news { @schedule(end, :hear(callee, caller)) }
+    }
     :tries_again => {
       pause = wish.rng.between(2, 8)
       @schedule(minute + pause, :ring(wish))

@@ -1,6 +1,9 @@
 import ./helpers { community_of, mesh, with_every_detour }
+import ./people { residents }
 import ./route { Route }
 import ./valley { Link, Village }
+
+const scandal = News { village: :foxley, minute: 14 * 60, eagerness: 0.9 }
 
 data Conversation { people: List<Person>, route: Route, end: Int }
 
@@ -66,7 +69,7 @@ test "a whole day passes the audit, on any network" (
     network.set_detours(detour.from(), detour.to(), listed)
   }
 
-  log = play(DayPlan { seed }, community_of(seed, 5), network)
+  log = play(DayPlan { seed, market: :coldwell, news: scandal }, community_of(seed, 5), network)
   expect log.entries.size > 0 and log.entries.map(entry => entry.minute).is_sorted()
   audit(log, network)
 }
@@ -97,4 +100,46 @@ test "only subscribers ring or are rung" {
   subscribers = community_of(7, 2).subscribers
   expect wanted_calls(mesh(1, 1))
     .all(((caller, callee)) => subscribers.has(caller) and subscribers.has(callee))
+}
+
+test "a market draws calls to its village all morning" {
+  log = play(DayPlan { seed: 1, market: :dunmere }, community_of(1, 2), mesh(9, 9))
+  trade = log.entries.filter(entry => entry.purpose is :trade)
+  expect trade.size > 30
+  expect trade.all(entry => entry.callee.village() == :dunmere and entry.minute < 13 * 60)
+}
+
+test "news is only passed on by those who have heard it, and once to each friend" {
+  log = play(DayPlan { seed: 2, news: scandal }, community_of(2, 2), mesh(1, 2))
+  var heard_at = Map<Person, Int>(), rung = Set<(Person, Person)>()
+  for witness in residents(:foxley)[..6] { heard_at[witness] = 14 * 60 }
+  for entry in log.entries.filter(entry => entry.purpose is :news) {
+    expect heard_at.get(entry.caller) is some(minute) and minute < entry.minute
+    expect rung.has((entry.caller, entry.callee)) == (entry.try_number > 1)
+    rung.add((entry.caller, entry.callee))
+    if entry.sequel is :talks_until(end) and not heard_at.has(entry.callee) {
+      heard_at[entry.callee] = end
+    }
+  }
+
+  expect log.heard_news == Set.of(heard_at.keys()) and log.heard_news.size > 100
+}
+
+test "news can't leave a village that has no wires" {
+  log = play(DayPlan { seed: 2, news: scandal }, community_of(2, 1), mesh(0, 2))
+  expect log.heard_news.size > 6 and log.heard_news.all(person => person.village() == :foxley)
+}
+
+fn links_that_filled(news: News?) -> Int {
+  log = play(DayPlan { seed: 3, news }, community_of(3, 1), mesh(3, 9))
+  Link.all.count(
+    link => log.entries.count(
+      entry => entry.attempt.blocked.any(blocked => blocked.obstacle == :circuits_busy(link))
+    ) > 0
+  )
+}
+
+test "one piece of gossip fills lines that are ample on a quiet day" {
+  expect links_that_filled(none) <= 5
+  expect links_that_filled(scandal) >= 13
 }
