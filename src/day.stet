@@ -6,9 +6,9 @@ import ./switchboard { Attempt, Switchboard }
 import ./valley { Village }
 
 // Times are in minutes after midnight.
-const morning = 8 * 60
+pub const morning = 8 * 60
 const noon = 12 * 60
-const evening = 19 * 60
+pub const evening = 19 * 60
 
 // Each exchange in the middle of a route makes the line fainter, so people repeat themselves.
 pub const minutes_per_extra_exchange = 2

@@ -1,9 +1,10 @@
 // Short ways for tests to write routes and networks.
 import random
-import ./day { Community }
+import ./day { Community, Entry, Sequel }
 import ./network { Network }
-import ./people { Friendships, everyone }
+import ./people { Friendships, Person, everyone, residents }
 import ./route { Route }
+import ./switchboard { Attempt, BlockedRoute, Obstacle }
 import ./valley { Link, Village }
 
 // Reads a route from its initials, as in "ABC".
@@ -37,4 +38,24 @@ pub fn community_of(seed: Int, spacing: Int) -> Community {
   var rng = random.new(seed)
   subscribers = everyone().filter(person => person.is_founder() or Int(person) % spacing == 0)
   Community { friendships: Friendships.new(edit rng), subscribers: Set.of(subscribers) }
+}
+
+// A first try at a call between two ordinary subscribers, who live at the route's ends.
+fn entry_along(route: Route, minute: Int, attempt: Attempt, sequel: Sequel) -> Entry {
+  caller = residents(route.from())[10]
+  callee = residents(route.to())[11]
+  Entry { minute, caller, callee, purpose: :chat, try_number: 1, attempt, sequel }
+}
+
+pub fn connected_call(initials: Str, minute: Int, end: Int) -> Entry {
+  route = route_of(initials)
+  entry_along(route, minute, Attempt { blocked: [], outcome: :connected(route) }, :talks_until(end))
+}
+
+pub fn lost_call(blocked: [BlockedRoute]) -> Entry {
+  entry_along(blocked[0].route, 600, Attempt { blocked, outcome: :lost }, :gives_up)
+}
+
+pub fn blocked_by(initials: Str, obstacle: Obstacle) -> BlockedRoute {
+  BlockedRoute { route: route_of(initials), obstacle }
 }

@@ -1,13 +1,9 @@
-import ./helpers { mesh, route_of }
+import ./helpers { blocked_by, mesh, route_of }
 import ./people { residents }
 
 // Places a call between the people who come at `rank` in each village.
 fn Switchboard.ring(edit self, from: Village, to: Village, rank: Int) -> Attempt {
   @place(residents(from)[rank], residents(to)[rank])
-}
-
-fn blocked_by(initials: Str, obstacle: Obstacle) -> BlockedRoute {
-  BlockedRoute { route: route_of(initials), obstacle }
 }
 
 fn with_detours() -> Switchboard {

@@ -1,0 +1,101 @@
+// Adds up days' logs: what became of the calls, and how hard the network worked.
+import ./day { DayLog, Entry, evening, morning }
+import ./route { Route }
+import ./switchboard { Obstacle }
+import ./valley { Link, Village, link_count, village_count }
+
+// What became of a call in the end, which its last try decides.
+pub type Fate = direct | detoured | engaged | lost
+
+// Returns none if the caller went on to try again.
+pub fn fate(entry: Entry) -> Fate? {
+  if entry.sequel is :tries_again { return none }
+  match entry.attempt.outcome {
+    :connected(route) => if route.is_detour() { :detoured } else { :direct }
+    :engaged(_) => :engaged
+    :lost => :lost
+  }
+}
+
+pub fn count(log: DayLog, wanted: Fate) -> Int { log.entries.count(entry => fate(entry) == wanted) }
+pub fn calls(log: DayLog) -> Int { log.entries.count(entry => entry.try_number == 1) }
+pub fn retries(log: DayLog) -> Int { log.entries.size - calls(log) }
+
+// A lost call is put down to what blocked the first route that's wired all the way. If none is,
+// it's put down to the direct line's missing wire.
+fn chief_obstacle(entry: Entry) -> Obstacle {
+  blocked = entry.attempt.blocked
+  (blocked.first_where(each => each.obstacle is not :no_wire(_)) else blocked[0]).obstacle
+}
+
+pub data Loss { obstacle: Obstacle, calls: Int }
+
+// The worst comes first.
+pub fn losses(logs: [DayLog]) -> List<Loss> {
+  var lost = Map<Obstacle, Int>()
+  for log in logs {
+    for entry in log.entries {
+      if fate(entry) == :lost { lost.increment(chief_obstacle(entry)) }
+    }
+  }
+
+  lost.map((obstacle, total) => Loss { obstacle, calls: total }).sorted_by(loss => -loss.calls)
+}
+
+// `minutes` adds up the time of every call. `peak` is the most calls at once.
+pub data Load { minutes: Int = 0, detour_minutes: Int = 0, peak: Int = 0 }
+
+fn Load.add(edit self, minutes: Int, is_detour: Bool, calls_at_once: Int) {
+  @minutes += minutes
+  if is_detour { @detour_minutes += minutes }
+  @peak = max(@peak, calls_at_once)
+}
+
+pub type Usage {
+  links: [Load; link_count] = [Load {}; link_count],
+  exchanges: [Load; village_count] = [Load {}; village_count],
+  // A day runs from morning to evening, or until its last call ends if that's later.
+  pub readonly open_minutes: Int = 0,
+  pub readonly peak_circuits: Int = 0,
+  pub readonly peak_minute: Int = morning,
+}
+
+pub fn Usage.of(logs: [DayLog]) -> Usage {
+  var usage = Usage {}
+  for log in logs { usage.add_day(log) }
+  usage
+}
+
+pub fn Usage.link(self, link: Link) -> Load { @links[Int(link)] }
+pub fn Usage.exchange(self, village: Village) -> Load { @exchanges[Int(village)] }
+
+data Conversation { route: Route, end: Int }
+
+fn Usage.add_day(edit self, log: DayLog) {
+  var going_on = List<Conversation>(), closing = evening
+  for entry in log.entries {
+    :connected(route) = entry.attempt.outcome else continue
+    :talks_until(end) = entry.sequel else panic("a connected call has an end")
+    going_on.retain(talk => talk.end > entry.minute)
+    going_on.push(Conversation { route, end })
+    closing = max(closing, end)
+
+    for link in route.links {
+      at_once = going_on.count(talk => talk.route.links.has(link))
+      @links[Int(link)].add(end - entry.minute, route.is_detour(), at_once)
+    }
+
+    for stop in route.stops {
+      at_once = going_on.count(talk => talk.route.stops.has(stop))
+      @exchanges[Int(stop)].add(end - entry.minute, route.via().has(stop), at_once)
+    }
+
+    circuits = going_on.sum(talk => talk.route.links.size)
+    if circuits > @peak_circuits {
+      @peak_circuits = circuits
+      @peak_minute = entry.minute
+    }
+  }
+
+  @open_minutes += closing - morning
+}
