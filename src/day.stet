@@ -80,6 +80,7 @@ pub fn play(plan: DayPlan, community: Community, network: Network) -> DayLog {
   day.plan_calls()
   while day.agenda.pop(is_sooner) is some(event) {
     match event.action {
+      // allow(slow-guard): at most 150 calls are in progress.
       :hang_up(caller) => day.board.hang_up(caller)
       :hear(listener, teller) => day.hear(event.minute, listener, teller)
       :ring(wish) => day.ring(event.minute, wish)

@@ -41,7 +41,7 @@ pub fn Network.set_operators(edit self, village: Village, count: Size) {
 
 // Replaces what the exchange at `from` tries for calls to `to`.
 pub fn Network.set_detours(edit self, from: Village, to: Village, detours: [Route]) {
-  require detours.all(detour => detour.runs(from, to))
+  proved require detours.all(detour => detour.runs(from, to))
 
   // The direct line comes first, and then the player's detours in the player's order.
   claim @routes(from, to) == [Route.direct(from, to)] + detours

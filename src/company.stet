@@ -1,0 +1,106 @@
+// The company's money, and the orders by which the player turns it into a network.
+import ./network { Network }
+import ./route { Route }
+import ./valley { Link, Village }
+
+// All money is in whole dollars.
+pub const starting_cash = 600
+pub const poles_per_mile = 10
+pub const circuit_per_mile = 15
+pub const training = 20
+
+// These are paid, or earned, each month.
+pub const upkeep_per_mile = 1
+pub const wage = 10
+pub const rent = 3
+pub const calls_per_toll_dollar = 5
+
+pub type Count = Int where it >= 1
+
+pub data DetourList { from: Village, to: Village, detours: List<Route> }
+  where detours.all(detour => detour.runs(from, to))
+
+pub type Order =
+  | wire(Link, Count)
+  | cut(Link, Count)
+  | hire(Village, Count)
+  | dismiss(Village, Count)
+  | route(List<DetourList>)
+
+pub type Refusal =
+  | too_dear(price: i128, cash: Int)
+  | too_few_circuits(link: Link, circuits: Int)
+  | too_few_operators(village: Village, operators: Int)
+
+pub data Accounts { rent: Int, tolls: Int, wages: Int, upkeep: Int }
+
+pub fn Accounts.profit(self) -> Int { @rent + @tolls - @wages - @upkeep }
+
+pub type Company { pub readonly cash: Int, pub readonly network: Network }
+
+pub fn Company.new() -> Company { Company { cash: starting_cash, network: Network.new() } }
+
+// This is an i128 because the player may ask for any number of things.
+pub fn Company.price(self, order: Order) -> i128 {
+  match order {
+    :wire(link, count) => {
+      poles = if @network.circuits(link) == 0 { poles_per_mile } else { 0 }
+      (i128(count) * circuit_per_mile + poles) * link.miles
+    }
+    :hire(_, count) => i128(count) * training
+    :cut(_, _) | :dismiss(_, _) | :route(_) => 0
+  }
+}
+
+pub fn Company.carry_out(edit self, order: Order) {
+  claim if succeeds {
+    @cash == old @cash - (old self).price(order)
+  } else {
+    identical(self, old self)
+  }
+
+  // No order makes money, or starts or deepens a debt.
+  claim min(old @cash, 0) <= @cash <= old @cash
+  claim succeeds == match order {
+    :wire(_, _) | :hire(_, _) => (old self).price(order) <= old @cash
+    :cut(link, count) => count <= (old @network).circuits(link)
+    :dismiss(village, count) => count <= (old @network).operators(village)
+    :route(_) => true
+  }
+
+  // A company that's in debt can still do what's free.
+  price = @price(order)
+  if price > 0 and price > @cash { fail Refusal.too_dear(price, @cash) }
+  match order {
+    :wire(link, count) => @network.set_circuits(link, @network.circuits(link) + count)
+    :cut(link, count) => {
+      circuits = @network.circuits(link)
+      if count > circuits { fail Refusal.too_few_circuits(link, circuits) }
+      @network.set_circuits(link, circuits - count)
+    }
+    :hire(village, count) => @network.set_operators(village, @network.operators(village) + count)
+    :dismiss(village, count) => {
+      operators = @network.operators(village)
+      if count > operators { fail Refusal.too_few_operators(village, operators) }
+      @network.set_operators(village, operators - count)
+    }
+    :route(lists) => for list in lists { @network.set_detours(list.from, list.to, list.detours) }
+  }
+
+  @cash -= Int(price)
+}
+
+// `toll_calls` is how many calls between villages got through on the sample days.
+pub fn Company.close_books(edit self, subscribers: Int, toll_calls: Int) -> Accounts {
+  claim @cash == old @cash + result.profit()
+
+  accounts = Accounts {
+    rent: subscribers * rent,
+    tolls: toll_calls / calls_per_toll_dollar,
+    wages: Village.all.sum(village => @network.operators(village) * wage),
+    upkeep: Link.all.sum(link => @network.circuits(link) * link.miles * upkeep_per_mile),
+  }
+
+  @cash += accounts.profit()
+  accounts
+}
