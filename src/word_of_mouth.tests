@@ -1,0 +1,39 @@
+import random
+import ./day { Entry }
+import ./helpers { blocked_by, community_of, lost_call }
+
+fn mood_after(calls: Int, lost: Int) -> Mood { Service { calls, lost }.mood() }
+
+test mood_after {
+  0, 0 => :pleased
+  8, 2 => :pleased
+  7, 2 => :grumbling
+  2, 2 => :grumbling
+  7, 3 => :grumbling
+  6, 3 => :fed_up
+}
+
+fn three_lost_calls_each(callers: [Person]) -> DayLog {
+  lost = lost_call([blocked_by("AB", :no_wire(:ab))])
+  DayLog { entries: callers.flat_map(caller => List.filled(3, Entry { ..lost, caller })) }
+}
+
+test "bad service wins nobody, and loses everyone but the founders" {
+  var rng = random.new(1)
+  community = community_of(1, 4)
+  changes = spread(community, [three_lost_calls_each(community.subscribers.keys())], edit rng)
+  expect changes.joined.is_empty() and changes.grumblers == 36
+  expect changes.left == community.subscribers.keys().filter(person => not person.is_founder())
+}
+
+test "a new subscriber names all the friends who are pleased, and no others" {
+  var rng = random.new(1)
+  community = community_of(1, 4)
+  unlucky = community.subscribers.keys().filter(person => person.village() == :ashby)
+  changes = spread(community, [three_lost_calls_each(unlucky)], edit rng)
+  expect changes.joined.size > 20 and changes.grumblers == 6
+  for joiner in changes.joined {
+    expect joiner.friends == community.friendships.of(joiner.person)
+      .filter(friend => community.subscribers.has(friend) and not unlucky.has(friend))
+  }
+}
