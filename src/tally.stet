@@ -21,6 +21,11 @@ pub fn count(log: DayLog, wanted: Fate) -> Int { log.entries.count(entry => fate
 pub fn calls(log: DayLog) -> Int { log.entries.count(entry => entry.try_number == 1) }
 pub fn retries(log: DayLog) -> Int { log.entries.size - calls(log) }
 
+// The calls between villages that got through.
+pub fn toll_calls(log: DayLog) -> Int {
+  log.entries.count(entry => entry.attempt.outcome is :connected(route) and route.links.size > 0)
+}
+
 // A lost call is put down to what blocked the first route that's wired all the way. If none is,
 // it's put down to the direct line's missing wire.
 fn chief_obstacle(entry: Entry) -> Obstacle {
