@@ -71,3 +71,8 @@ pub fn Network.routes(self, from: Village, to: Village) -> List<Route> {
 pub fn Network.missing_wire(self, route: Route) -> Link? {
   route.links.first_where(link => @circuits(link) == 0)
 }
+
+// Those of `routes` that could ever carry a call.
+pub fn Network.wired_routes(self, from: Village, to: Village) -> List<Route> {
+  @routes(from, to).filter(route => @missing_wire(route) is none)
+}

@@ -1,0 +1,108 @@
+// What the player sees while planning a month.
+import printf
+import ./command { Mistake, Verb }
+import ./company { Company, Order, Refusal }
+import ./day
+import ./network { Network, calls_per_operator }
+import ./prose { dollars, wrapped }
+import ./route { Route }
+import ./valley { Village }
+
+pub fn help() -> Text {
+  commands = prose.columns(Verb.all.map(verb => ["  {verb.example}", "{verb.meaning}"]), numbers: 0)
+  advice = """
+    A village's first letter is enough to name it. A route is for calls one way.
+    "route A D none" clears a list, and "all" can stand for either end, as in
+    "route all all via C".
+
+    A call holds a circuit on each link of its route, and a place at each exchange.
+    An operator minds {calls_per_operator} calls at once. Each exchange in the middle makes the line
+    fainter and the call {day.minutes_per_extra_exchange} minutes longer.
+
+    Poles cost ${company.poles_per_mile} a mile. Each circuit costs ${company.circuit_per_mile} a mile, then ${company.upkeep_per_mile} a mile a month.
+    An operator costs ${company.training} to train, and ${company.wage} a month. A subscriber pays ${company.rent} a month,
+    and every {company.calls_per_toll_dollar} calls between villages on the sample days earn $1.
+
+    Subscribers who lose no more than a quarter of their calls recommend the
+    telephone to their friends. Those who lose half may give it up.
+    """
+  "{commands}\n{advice}\n"
+}
+
+// `network` is as the order has left it.
+pub fn confirmation(order: Order, network: Network) -> Text {
+  match order {
+    :wire(link, _) | :cut(link, _) =>
+      "{link.title()} now has {prose.circuits(network.circuits(link))}.\n"
+    :hire(village, _) | :dismiss(village, _) => {
+      staff = prose.operators(network.operators(village))
+      "{village.title} now has {staff}, for {network.call_limit(village)} calls at once.\n"
+    }
+    :route([list]) => instructions(network, list.from, list.to)
+    :route(lists) => "Rewrote {lists.size} lists of alternatives. Type \"routes\" to see them.\n"
+  }
+}
+
+pub fn refusal(reason: Refusal) -> Text {
+  wrapped(match reason {
+    :too_dear(price, cash) => "That costs {dollars(price)}, and the company has {dollars(cash)}."
+    :too_few_circuits(link, count) =>
+      "You can't cut that many: {link.title()} has {prose.circuits(count)}."
+    :too_few_operators(village, count) =>
+      "You can't dismiss that many: {village.title} has {prose.operators(count)}."
+  })
+}
+
+pub fn correction(mistake: Mistake) -> Text {
+  wrapped(match mistake {
+    :unknown_verb(word) => "There's no command {quoted(word)}. Type \"help\" for the list."
+    :usage(verb) => "Write it like this: {verb.example}"
+    :unknown_village(word) => "There's no village {quoted(word)}. Try {titles(Village.all, ", ")}."
+    :same_village => "Name two different villages. Calls within one need only an operator."
+    :bad_count(word) => "{quoted(word)} won't do as a count. Try 1, 2 or 3."
+    :visits_twice(via) => "Going via {titles(via, "-")} would visit an exchange twice."
+    :listed_twice(via) => "The way via {titles(via, "-")} is in the list twice."
+  })
+}
+
+fn quoted(typed: Str) -> Text { "\"{printf.replace_control_chars(typed)}\"" }
+
+fn titles(villages: [Village], separator: Str) -> Text {
+  villages.map(village => village.title).join(separator)
+}
+
+pub fn routes(network: Network) -> Text {
+  var page = ""
+  for from in Village.all {
+    for to in Village.all {
+      if not network.detours_for(from, to).is_empty() { page += instructions(network, from, to) }
+    }
+  }
+
+  if page.is_empty() { page = "Every exchange tries only the direct line.\n" }
+  page + dead_ends(network)
+}
+
+fn instructions(network: Network, from: Village, to: Village) -> Text {
+  steps = network.routes(from, to).map(route => step(network, route)).join(", ")
+  wrapped("{from.title} to {to.title}: {steps}", indent: 2)
+}
+
+fn step(network: Network, route: Route) -> Text {
+  prose.initials(route) + if network.missing_wire(route) is none { "" } else { " (unwired)" }
+}
+
+// Warns of the calls that can't get through however quiet it is. It's empty if there are none.
+pub fn dead_ends(network: Network) -> Text {
+  gaps = Village.all.filter_map(from => {
+    beyond_reach = Village.all.filter(to => network.wired_routes(from, to).is_empty())
+    if beyond_reach.is_empty() { return none }
+    "{from.initial} to {beyond_reach.map(to => to.initial).join("/")}"
+  })
+
+  if gaps.is_empty() {
+    ""
+  } else {
+    wrapped("No wire or route yet for calls from {gaps.join(", ")}.")
+  }
+}
