@@ -1,0 +1,8 @@
+test "the map shows only the wires that are strung, and their next price" {
+  var firm = Company.new()
+  expect not picture(firm.network).contains(".")
+  firm.carry_out(:wire(:ef, 2))
+  lines = page(firm).lines().map(line => line.words().list().join(" "))
+  expect lines.filter(line => line.contains(".")) == ["FOXLEY . . . . . . . . . ELMSTEAD"]
+  expect lines.last() == "Foxley 0 ($125) 0 ($150) 0 ($100) 0 ($150) 2 ($60) - 1"
+}
