@@ -3,6 +3,7 @@
 import unicode
 import unicode/wrapping
 import ./route { Route }
+import ./switchboard { Obstacle }
 
 const page_width = 79
 
@@ -23,6 +24,14 @@ pub fn dollars(amount: i128) -> Text {
 }
 
 pub fn initials(route: Route) -> Text { route.stops.map(stop => stop.initial).join("-") }
+
+pub fn obstacle(what: Obstacle) -> Text {
+  match what {
+    :no_wire(link) => "no {link.title()} wire"
+    :operators_busy(village) => "no operator free at {village.title}"
+    :circuits_busy(link) => "{link.title()} circuits all busy"
+  }
+}
 
 pub fn circuits(count: Int) -> Text { count.with_noun("circuit", "circuits") }
 pub fn operators(count: Int) -> Text { count.with_noun("operator", "operators") }

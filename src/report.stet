@@ -1,0 +1,133 @@
+// The report at the end of a month.
+import ./almanac { DayKind }
+import ./game { MonthResult }
+import ./network { Network, calls_per_operator }
+import ./people { Person }
+import ./prose { dollars, wrapped }
+import ./switchboard { Obstacle }
+import ./tally { Fate, Load, Loss, Usage }
+import ./valley { Link, Village }
+
+pub fn page(month: MonthResult) -> Text {
+  usage = Usage.of(month.days)
+  losses = tally.losses(month.days)
+  sections: List<Text> = [
+    "--- Report for {month.forecast.month.title} ---\n" + calls(month) + worst_loss(losses),
+    wires(month.network, usage, losses) + missing_wires(losses),
+    exchanges(month.network, usage, losses),
+    subscribers(month),
+    accounts(month),
+  ]
+
+  sections.join("\n")
+}
+
+fn calls(month: MonthResult) -> Text {
+  var rows: List<List<Text>> = [["", "Calls", "Direct", "By detour", "Engaged", "Lost", "Retries"]]
+  for kind in DayKind.all {
+    log = month.day(kind)
+    fates = Fate.all.map(fate => "{tally.count(log, fate)}")
+    rows.push(["{kind.title}", "{tally.calls(log)}"] + fates + ["{tally.retries(log)}"])
+  }
+
+  prose.columns(rows, numbers: 6)
+}
+
+fn worst_loss(losses: [Loss]) -> Text {
+  worst = losses.first() else return "Not one call was lost.\n"
+  total = losses.sum(loss => loss.calls)
+  wrapped("Chief cause of lost calls: {prose.obstacle(worst.obstacle)} ({worst.calls} of {total}).")
+}
+
+fn wires(network: Network, usage: Usage, losses: [Loss]) -> Text {
+  strung = Link.all.filter(link => network.circuits(link) > 0)
+  if strung.is_empty() { return "There are no wires.\n" }
+
+  var rows: List<List<Text>> = [["Wire", "Circuits", "Peak", "Idle", "Detours", "Lost"]]
+  for link in strung {
+    circuits = network.circuits(link)
+    load = usage.link(link)
+    available = circuits * usage.open_minutes
+    rows.push([
+      link.title(),
+      "{circuits}",
+      "{load.peak}",
+      percent(available - load.minutes, available),
+      detour_share(load),
+      "{lost_to(:circuits_busy(link), losses)}",
+      if load.peak < circuits { "{prose.circuits(circuits - load.peak)} never needed" } else { "" },
+    ])
+  }
+
+  prose.columns(rows, numbers: 5)
+}
+
+fn missing_wires(losses: [Loss]) -> Text {
+  missing = losses.filter_map(loss => {
+    if loss.obstacle is :no_wire(link) { "{link.title()} {loss.calls}" } else { none }
+  })
+
+  if missing.is_empty() { return "" }
+  wrapped("Lost for want of a wire or a route: {missing.join(", ")}.", indent: 2)
+}
+
+fn exchanges(network: Network, usage: Usage, losses: [Loss]) -> Text {
+  var rows: List<List<Text>> = [["Exchange", "Operators", "Peak", "Detours", "Lost"]]
+  for village in Village.all {
+    load = usage.exchange(village)
+    spare = network.operators(village) - load.peak.ceil_div(calls_per_operator)
+    rows.push([
+      "{village.title}",
+      "{network.operators(village)}",
+      "{load.peak} of {network.call_limit(village)}",
+      detour_share(load),
+      "{lost_to(:operators_busy(village), losses)}",
+      if spare > 0 { "{prose.operators(spare)} never needed" } else { "" },
+    ])
+  }
+
+  prose.columns(rows, numbers: 4)
+}
+
+fn lost_to(obstacle: Obstacle, losses: [Loss]) -> Int {
+  losses.filter(loss => loss.obstacle == obstacle).sum(loss => loss.calls)
+}
+
+fn detour_share(load: Load) -> Text { percent(load.detour_minutes, load.minutes) }
+
+fn percent(part: Int, whole: Int) -> Text {
+  if whole == 0 { "-" } else { "{100 * part / whole}%" }
+}
+
+fn subscribers(month: MonthResult) -> Text {
+  changes = month.changes
+  var text = "Subscribers: {month.subscribers}, after {changes.joined.size} joined and {changes.left.size} left.\n"
+  if not changes.joined.is_empty() {
+    text += "Who joined (and the friends who talked them into it):\n"
+  }
+
+  for village in Village.all {
+    joined = changes.joined.filter(joiner => joiner.person.village() == village)
+    if joined.is_empty() { continue }
+    reasons = joined.map(joiner => "{joiner.person.name()} ({names(joiner.friends)})")
+    text += wrapped("{village.title}: {reasons.join("; ")}", indent: 2)
+  }
+
+  if not changes.left.is_empty() {
+    text += wrapped("Left over lost calls: {names(changes.left)}", indent: 2)
+  }
+
+  if changes.grumblers > 0 {
+    text += "{changes.grumblers} lost too many calls to recommend you to anyone.\n"
+  }
+
+  text
+}
+
+fn names(group: [Person]) -> Text { group.map(person => person.name()).join(", ") }
+
+fn accounts(month: MonthResult) -> Text {
+  books = month.accounts
+  "Rent ${books.rent} + tolls ${books.tolls} - wages ${books.wages} - upkeep ${books.upkeep}"
+    + " = {dollars(books.profit())}. Cash: {dollars(month.cash)}.\n"
+}

@@ -1,0 +1,69 @@
+import ./company { Accounts }
+import ./day { DayLog }
+import ./game { Game }
+import ./helpers { blocked_by, connected_call, lost_call }
+import ./word_of_mouth { Changes, Joiner }
+
+fn small_month() -> MonthResult {
+  var network = Network.new()
+  for (link, circuits) in [(Link.ab, 1), (:bc, 3), (:ef, 1)] {
+    network.set_circuits(link, circuits)
+  }
+
+  crowded = lost_call([blocked_by("AB", :circuits_busy(:ab))])
+  MonthResult {
+    forecast: Game.new(1).forecast(),
+    network,
+    days: [
+      DayLog { entries: [connected_call("AB", 500, 797), crowded, crowded] },
+      DayLog { entries: [connected_call("ABC", 500, 599)] },
+      DayLog {
+        entries: [
+          lost_call([blocked_by("DA", :no_wire(:ad))]),
+          lost_call([blocked_by("C", :operators_busy(:coldwell))]),
+        ],
+      },
+    ],
+    changes: Changes {
+      joined: [Joiner { person: Person(70), friends: [Person(0), Person(1)] }],
+      left: [Person(9)],
+      grumblers: 4,
+    },
+    subscribers: 40,
+    accounts: Accounts { rent: 120, tolls: 1, wages: 160, upkeep: 16 },
+    cash: 7,
+  }
+}
+
+test "the report shows lost calls, idle wires and who joined because of whom" {
+  expect page(small_month()).lines().map(line => line.words().list().join(" ")).join("\n") == """
+    --- Report for January ---
+    Calls Direct By detour Engaged Lost Retries
+    Quiet day 3 1 0 0 2 0
+    Market day 1 0 1 0 0 0
+    Gossip day 2 0 0 0 2 0
+    Chief cause of lost calls: Ashby-Bramley circuits all busy (2 of 4).
+
+    Wire Circuits Peak Idle Detours Lost
+    Ashby-Bramley 1 1 80% 25% 2
+    Bramley-Coldwell 3 1 98% 100% 0 2 circuits never needed
+    Elmstead-Foxley 1 0 100% - 0 1 circuit never needed
+    Lost for want of a wire or a route: Ashby-Dunmere 1.
+
+    Exchange Operators Peak Detours Lost
+    Ashby 1 1 of 5 0% 0
+    Bramley 1 1 of 5 25% 0
+    Coldwell 1 1 of 5 0% 1
+    Dunmere 1 0 of 5 - 0 1 operator never needed
+    Elmstead 1 0 of 5 - 0 1 operator never needed
+    Foxley 1 0 of 5 - 0 1 operator never needed
+
+    Subscribers: 40, after 1 joined and 1 left.
+    Who joined (and the friends who talked them into it):
+    Bramley: Kitty Thorne (Ada Pike, Bert Thorne)
+    Left over lost calls: Jasper Plum
+    4 lost too many calls to recommend you to anyone.
+
+    Rent $120 + tolls $1 - wages $160 - upkeep $16 = -$55. Cash: $7.
+    """
+}
