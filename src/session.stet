@@ -1,0 +1,101 @@
+// The conversation with the player: a line comes in, and whole lines go out.
+import ./command { Command }
+import ./company { Order }
+import ./desk
+import ./game { Ending, Game }
+import ./people { population }
+import ./prose { dollars, wrapped }
+import ./report
+import ./valley_map
+
+const game_over = "The game is over. You can still look around, or type \"quit\".\n"
+
+pub type Session { seed: Int, game: Game, pub readonly has_quit: Bool = false }
+
+pub fn Session.new(seed: Int) -> Session { Session { seed, game: Game.new(seed) } }
+
+pub fn Session.opening(self) -> Text {
+  welcome = """
+    THE VALLEY TELEPHONE COMPANY (seed {@seed})
+
+    Six villages, {population} households, and not a yard of wire between them. You have a
+    year to get the valley talking. People take a telephone when their friends have
+    one that works.
+
+    To begin, try "wire Ashby Coldwell", "route all all via Coldwell" and "run".
+    Type "help" for the rest.
+    """
+  "{welcome}\n\n{valley_map.page(@game.company)}\n{@briefing()}"
+}
+
+pub fn Session.answer(edit self, line: Str) -> Text {
+  parsed = command.parse(line) catch mistake { return desk.correction(mistake) }
+  if parsed is some(request) { @obey(request) } else { "" }
+}
+
+fn Session.obey(edit self, request: Command) -> Text {
+  match request {
+    :order(order) => @give_order(order)
+    :run => @run_month()
+    :routes => desk.routes(@game.company.network)
+    :map => valley_map.page(@game.company) + "\n" + @briefing()
+    :help => desk.help()
+    :quit => {
+      @has_quit = true
+      "Ringing off. Goodbye.\n"
+    }
+  }
+}
+
+fn Session.give_order(edit self, order: Order) -> Text {
+  if @game.ending() is not none { return game_over }
+  edit firm = @game.company
+  price = firm.price(order)
+  firm.carry_out(order) catch reason { return desk.refusal(reason) }
+  bill = if price > 0 {
+    "That cost {dollars(price)}, which leaves {dollars(firm.cash)}.\n"
+  } else {
+    ""
+  }
+
+  desk.confirmation(order, firm.network) + bill
+}
+
+fn Session.run_month(edit self) -> Text {
+  if @game.ending() is not none { return game_over }
+  month = @game.play_month()
+  "\n{report.page(month)}\n{@briefing()}"
+}
+
+// What the coming month holds, or how the game ended.
+fn Session.briefing(self) -> Text {
+  subscribers = @game.community.subscribers.size
+  firm = @game.company
+  if @game.ending() is some(ending) { return closing(ending, subscribers, firm.cash) }
+
+  forecast = @game.forecast()
+  var text = "=== {forecast.month.title}: {subscribers} subscribers, {dollars(firm.cash)} ===\n"
+  text += "The market will be at {forecast.market.title}, and {forecast.month.stir.title}"
+    + " is brewing in {forecast.news.village.title}.\n"
+  if firm.cash < 0 {
+    text += "The bank will close the company if this month ends in debt too.\n"
+  }
+
+  text + desk.dead_ends(firm.network) + "What are your orders?\n"
+}
+
+fn closing(ending: Ending, subscribers: Int, cash: Int) -> Text {
+  standing = "{subscribers} of {population} households have a telephone, and the company has {dollars(cash)}."
+  match ending {
+    :bankrupt => "=== Bankrupt ===\n{standing}\nThe bank sells the poles for firewood.\n{game_over}"
+    :year_over => "=== The year is out ===\n{standing}\n{verdict(subscribers)}\n{game_over}"
+  }
+}
+
+table verdict(subscribers: Int) -> Str {
+  0..100   => "The valley has decided that it's quicker to walk."
+  100..180 => "The telephone is thought a fine thing, on days when nothing happens."
+  180..240 => "A respectable concern. The postman has begun to look worried."
+  240..280 => "Nobody can remember how they managed without it."
+  else     => "There are no secrets left in the valley. They're putting up a statue of you."
+}

@@ -1,0 +1,63 @@
+import ./valley { Village }
+
+test "an order is confirmed with its cost" {
+  var session = Session.new(1)
+  expect session.answer("wire a c 2").lines()
+    == ["Ashby-Coldwell now has 2 circuits.", "That cost $160, which leaves $440."]
+  expect session.answer("route a b via c") == "Ashby to Bramley: A-B (unwired), A-C-B (unwired)\n"
+  expect session.answer("") == ""
+}
+
+test "a line that's refused is explained, and changes nothing" {
+  var session = Session.new(1)
+  line = each(
+    "wire a c 99",
+    "cut a c",
+    "dismiss a 2",
+    "route all all via c or d d",
+    "dance",
+    "hire",
+    "hire z",
+    "hire a 0",
+    "wire a a",
+    "route a b via c, c",
+  )
+  expect session.answer(line).ends_with("\n")
+  expect session.game.company == Game.new(1).company
+}
+
+test "once the game is over, nothing more can be built or played" {
+  var session = Session.new(1)
+  _ = session.answer("hire a 30")
+  expect session.answer("run").contains("The bank will close the company")
+  expect session.answer("run").contains("=== Bankrupt ===")
+  expect session.answer(each("run", "dismiss a")) == game_over
+  expect session.answer("map").contains("ASHBY")
+}
+
+type Move =
+  | wire(Village, Village)
+  | cut(Village, Village)
+  | hire(Village)
+  | dismiss(Village)
+  | route(Village, Village)
+  | say(command.Verb)
+
+type Moves = List<Move> where it.size <= 30
+
+test "any play is answered in whole lines that fit a terminal" (seed: Int, moves: Moves) {
+  var session = Session.new(seed)
+  lines = moves.map(move => match move {
+    :wire(a, b) => "wire {a.title} {b.title}"
+    :cut(a, b) => "cut {a.title} {b.title}"
+    :hire(village) => "hire {village.title}"
+    :dismiss(village) => "dismiss {village.title}"
+    :route(a, b) => "route all all via {a.title} or {a.title} {b.title}"
+    :say(verb) => verb.example.replace("[2]", "")
+  })
+
+  for line in lines + ["run"] {
+    reply = session.answer(line)
+    expect reply.ends_with("\n") and reply.lines().filter(row => row.size > 80) == []
+  }
+}
