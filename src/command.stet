@@ -1,5 +1,7 @@
 // Reads the lines that the player types.
+import ./almanac { DayKind }
 import ./company { Count, DetourList, Order }
+import ./daybook { Filter }
 import ./route { Route }
 import ./valley { Link, Village }
 
@@ -12,16 +14,28 @@ pub table Verb | example: Str             | meaning: Str {
   routes       | "routes"                 | "list every exchange's alternatives"
   map          | "map"                    | "show the wires, the operators and the prices"
   run          | "run"                    | "play out the month"
+  report       | "report"                 | "show last month's report again"
+  calls        | "calls gossip"           | "list every call of the quiet, market or gossip day"
   help         | "help"                   | "show this list"
   quit         | "quit"                   | "leave the game"
 }
 
-pub type Command = order(Order) | routes | map | run | help | quit
+pub type Command =
+  | order(Order)
+  | routes
+  | map
+  | run
+  | report
+  | calls(DayKind, List<Filter>)
+  | help
+  | quit
 
 pub type Mistake =
   | unknown_verb(Text)
   | usage(Verb)
   | unknown_village(Text)
+  | unknown_day(Text)
+  | unknown_filter(Text)
   | same_village
   | bad_count(Text)
   | visits_twice(via: List<Village>)
@@ -49,6 +63,8 @@ pub fn parse(line: Str) -> Command? {
     (:routes, []) => :routes
     (:map, []) => :map
     (:run, []) => :run
+    (:report, []) => :report
+    (:calls, [day, ..]) => :calls(parse_day(day), words[2..].map(parse_filter))
     (:help, _) => :help
     (:quit, []) => :quit
     else => fail Mistake.usage(verb)
@@ -69,6 +85,15 @@ fn parse_link(one: Str, other: Str) -> Link {
 fn parse_count(word: Str) -> Count {
   if word.to_int() is some(number) and number >= 1 { return number }
   fail Mistake.bad_count(word)
+}
+
+fn parse_day(word: Str) -> DayKind { DayKind.from_name(word) else fail Mistake.unknown_day(word) }
+
+fn parse_filter(word: Str) -> Filter {
+  if word == "lost" { return :lost }
+  if word == "detours" { return :detours }
+  if word.to_int() is some(hour) and 0 <= hour < 24 { return :hour(hour) }
+  :village(Village.named(word) else fail Mistake.unknown_filter(word))
 }
 
 fn parse_village_or_all(word: Str) -> List<Village> {

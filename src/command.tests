@@ -1,16 +1,17 @@
 import ./helpers { route_of }
 
 test parse {
-  " \t"                  => none
-  "wire C a"             => :order(:wire(:ac, 1))
-  " WIRE  ashby Cold 3 " => :order(:wire(:ac, 3))
-  "cut e f"              => :order(:cut(:ef, 1))
-  "cut e f 2"            => :order(:cut(:ef, 2))
-  "hire d"               => :order(:hire(:dunmere, 1))
-  "hire d 4"             => :order(:hire(:dunmere, 4))
-  "dismiss b"            => :order(:dismiss(:bramley, 1))
-  "dismiss b 2"          => :order(:dismiss(:bramley, 2))
-  "run"                  => :run
+  " \t"                           => none
+  "wire C a"                      => :order(:wire(:ac, 1))
+  " WIRE  ashby Cold 3 "          => :order(:wire(:ac, 3))
+  "cut e f"                       => :order(:cut(:ef, 1))
+  "cut e f 2"                     => :order(:cut(:ef, 2))
+  "hire d"                        => :order(:hire(:dunmere, 1))
+  "hire d 4"                      => :order(:hire(:dunmere, 4))
+  "dismiss b"                     => :order(:dismiss(:bramley, 1))
+  "dismiss b 2"                   => :order(:dismiss(:bramley, 2))
+  "calls market lost detours f 9" => :calls(:market, [:lost, :detours, :village(:foxley), :hour(9)])
+  "run"                           => :run
 }
 
 test "each example in the help is a command" {
@@ -21,6 +22,8 @@ test "mistakes are named" {
   expect parse("ring a") fails :unknown_verb("ring")
   expect parse("wire a") fails :usage(:wire)
   expect parse("run 3") fails :usage(:run)
+  expect parse("calls sunday") fails :unknown_day("sunday")
+  expect parse("calls quiet 24") fails :unknown_filter("24")
   expect parse("wire a z") fails :unknown_village("z")
   expect parse(each("wire a ashby", "route a a via b")) fails :same_village
   expect parse("hire a " + each("0", "-1", "two", "1.5", "99999999999999999999")) fails :bad_count(

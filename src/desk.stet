@@ -13,7 +13,8 @@ pub fn help() -> Text {
   advice = """
     A village's first letter is enough to name it. A route is for calls one way.
     "route A D none" clears a list, and "all" can stand for either end, as in
-    "route all all via C".
+    "route all all via C". To list fewer calls, add "lost", "detours", a village or
+    an hour, as in "calls gossip lost A 14".
 
     A call holds a circuit on each link of its route, and a place at each exchange.
     An operator minds {calls_per_operator} calls at once. Each exchange in the middle makes the line
@@ -58,6 +59,9 @@ pub fn correction(mistake: Mistake) -> Text {
     :unknown_verb(word) => "There's no command {quoted(word)}. Type \"help\" for the list."
     :usage(verb) => "Write it like this: {verb.example}"
     :unknown_village(word) => "There's no village {quoted(word)}. Try {titles(Village.all, ", ")}."
+    :unknown_day(word) => "There's no sample day {quoted(word)}. Try quiet, market or gossip."
+    :unknown_filter(word) =>
+      "Can't pick calls by {quoted(word)}. Try lost, detours, a village or an hour."
     :same_village => "Name two different villages. Calls within one need only an operator."
     :bad_count(word) => "{quoted(word)} won't do as a count. Try 1, 2 or 3."
     :visits_twice(via) => "Going via {titles(via, "-")} would visit an exchange twice."

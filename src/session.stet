@@ -1,16 +1,23 @@
 // The conversation with the player: a line comes in, and whole lines go out.
 import ./command { Command }
 import ./company { Order }
+import ./daybook
 import ./desk
-import ./game { Ending, Game }
+import ./game { Ending, Game, MonthResult }
 import ./people { population }
 import ./prose { dollars, wrapped }
 import ./report
 import ./valley_map
 
+const too_early = "No month has been played yet. Type \"run\" to play one.\n"
 const game_over = "The game is over. You can still look around, or type \"quit\".\n"
 
-pub type Session { seed: Int, game: Game, pub readonly has_quit: Bool = false }
+pub type Session {
+  seed: Int,
+  game: Game,
+  last_month: MonthResult? = none,
+  pub readonly has_quit: Bool = false,
+}
 
 pub fn Session.new(seed: Int) -> Session { Session { seed, game: Game.new(seed) } }
 
@@ -37,6 +44,8 @@ fn Session.obey(edit self, request: Command) -> Text {
   match request {
     :order(order) => @give_order(order)
     :run => @run_month()
+    :report => report.page(@last_month else return too_early)
+    :calls(kind, filters) => daybook.calls(@last_month else return too_early, kind, filters)
     :routes => desk.routes(@game.company.network)
     :map => valley_map.page(@game.company) + "\n" + @briefing()
     :help => desk.help()
@@ -64,6 +73,7 @@ fn Session.give_order(edit self, order: Order) -> Text {
 fn Session.run_month(edit self) -> Text {
   if @game.ending() is not none { return game_over }
   month = @game.play_month()
+  @last_month = month
   "\n{report.page(month)}\n{@briefing()}"
 }
 

@@ -26,6 +26,18 @@ test "a line that's refused is explained, and changes nothing" {
   expect session.game.company == Game.new(1).company
 }
 
+test "the last month's report and calls can be read once it has been played" {
+  var session = Session.new(1)
+  expect session.answer(each("report", "calls quiet")) == too_early
+  played = session.answer("run")
+  _ = session.answer("wire a c")
+  expect played.contains(session.answer("report"))
+
+  lost = session.answer("calls quiet lost a")
+  expect lost.count(" rings ") > 0
+  expect lost.count(each("(A)", " wire. Gives up")) == lost.count(" rings ")
+}
+
 test "once the game is over, nothing more can be built or played" {
   var session = Session.new(1)
   _ = session.answer("hire a 30")
