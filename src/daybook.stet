@@ -1,11 +1,11 @@
 // Tells the sample days call by call.
 import ./almanac { DayKind }
-import ./day { Entry, Purpose }
+import ./day { DayLog, Entry, Purpose }
 import ./game { MonthResult }
 import ./people { Person }
 import ./prose
-import ./tally
-import ./valley { Village }
+import ./tally { Fate, Usage }
+import ./valley { Link, Village }
 
 pub type Filter = lost | detours | village(Village) | hour(Int)
 
@@ -24,6 +24,78 @@ pub fn calls(month: MonthResult, kind: DayKind, filters: [Filter]) -> Text {
   chosen = entries.filter(entry => filters.all(filter => filter.passes(entry)))
   chosen.map(tell).join("")
     + "{kind.title} in {month.forecast.month.title}: {chosen.size} of {entries.size} tries shown.\n"
+}
+
+// A few telling calls from each day, and a chart of the gossip.
+pub fn highlights(month: MonthResult) -> Text {
+  forecast = month.forecast
+  news = forecast.news
+  days: List<Text> = [
+    "--- A quiet day ---\n" + excerpt(month.day(:quiet), :chat),
+    "--- Market day at {forecast.market.title} ---\n" + excerpt(month.day(:market), :trade),
+    "--- Gossip day ---\n{clock(news.minute)} In {news.village.title}: \"{forecast.month.story}!\"\n"
+      + excerpt(month.day(:gossip), :news),
+    chart(month.day(:gossip)) + aftermath(month),
+  ]
+
+  days.join("\n")
+}
+
+// The first call with this purpose that went direct, the first by a detour and the first to be
+// lost.
+fn excerpt(log: DayLog, purpose: Purpose) -> Text {
+  firsts = [Fate.direct, :detoured, :lost].filter_map(fate => {
+    log.entries.find_where(entry => entry.purpose == purpose and tally.fate(entry) == fate)
+  })
+
+  if firsts.is_empty() { return "Nobody gets through {errand(purpose)}.\n" }
+  firsts.sorted().map(at => tell(log.entries[at])).join("")
+}
+
+const chart_width = 60
+
+// A bar for each hour in which anyone rang.
+fn chart(log: DayLog) -> Text {
+  hours = log.entries.group_by(entry => entry.minute / 60)
+  busiest = hours.map((_, tries) => tries.size).max() else return ""
+  scale = busiest.ceil_div(chart_width)
+  var text = "Tries by the hour (= direct, ~ by detour, . engaged, x blocked):\n"
+  for hour, tries in hours {
+    bar = marks.map(
+      mark => mark.repeat(tries.count(entry => mark_of(entry) == mark).ceil_div(scale))
+    )
+    text += "{clock(hour * 60)} {bar.join("")} {tries.size}\n"
+  }
+
+  text
+}
+
+const marks: List<Text> = ["=", "~", ".", "x"]
+
+fn mark_of(entry: Entry) -> Str {
+  match entry.attempt.outcome {
+    :connected(route) => if route.is_detour() { "~" } else { "=" }
+    :engaged(_) => "."
+    :lost => "x"
+  }
+}
+
+fn aftermath(month: MonthResult) -> Text {
+  log = month.day(:gossip)
+  usage = Usage.of([log])
+  var text = "The news reached {log.heard_news.size} people."
+  if usage.peak_circuits > 0 {
+    strung = Link.all.sum(link => month.network.circuits(link))
+    share = if usage.peak_circuits == strung {
+      "every circuit in the valley"
+    } else {
+      "{usage.peak_circuits} of {strung} circuits"
+    }
+
+    text += " At {clock(usage.peak_minute)}, calls filled {share}."
+  }
+
+  "{text}\nFor every call, type \"calls quiet\", \"calls market\" or \"calls gossip\".\n"
 }
 
 table errand(purpose: Purpose) -> Str {

@@ -33,3 +33,22 @@ test "filters choose by fate, by either end and by hour" {
   )
   expect not [Filter.lost, :village(:coldwell), :hour(11)].any(filter => filter.passes(entry))
 }
+
+fn short_day() -> DayLog {
+  lost = lost_call([blocked_by("AD", :no_wire(:ad))])
+  DayLog {
+    entries: [connected_call("ACD", 540, 545), connected_call("AC", 599, 605)]
+      + List.filled(120, lost),
+  }
+}
+
+test "the chart is scaled to its busiest hour, and hides no kind of try" {
+  expect chart(short_day()).lines()[1..] == ["09:00 =~ 2", "10:00 {"x".repeat(60)} 120"]
+  expect chart(DayLog {}) == ""
+}
+
+test "an excerpt has the first call of each kind, in the order of the day" {
+  log = short_day()
+  expect excerpt(log, :chat) == log.entries[..3].map(tell).join("")
+  expect excerpt(log, :news) == "Nobody gets through with the news.\n"
+}

@@ -74,7 +74,7 @@ fn Session.run_month(edit self) -> Text {
   if @game.ending() is not none { return game_over }
   month = @game.play_month()
   @last_month = month
-  "\n{report.page(month)}\n{@briefing()}"
+  "\n{daybook.highlights(month)}\n{report.page(month)}\n{@briefing()}"
 }
 
 // What the coming month holds, or how the game ended.
