@@ -25,6 +25,8 @@ pub data MonthResult {
   forecast: Forecast,
   network: Network,
   days: List<DayLog>,  // One for each DayKind.
+  // The same days, had no exchange tried a second choice. It's none if no exchange had one.
+  replay: List<DayLog>?,
   changes: Changes,
   subscribers: Int,
   accounts: Accounts,
@@ -57,6 +59,7 @@ pub fn Game.play_month(edit self) -> MonthResult {
   forecast = @months_left.remove(0)
   network = @company.network
   days = @play_days(forecast, network)
+  replay = network.first_choices_only().map(plain => @play_days(forecast, plain))
 
   accounts = @company.close_books(@community.subscribers.size, days.sum(tally.toll_calls))
   cash = @company.cash
@@ -67,7 +70,16 @@ pub fn Game.play_month(edit self) -> MonthResult {
   subscribers.retain(person => not changes.left.has(person))
   for joiner in changes.joined { subscribers.add(joiner.person) }
 
-  MonthResult { forecast, network, days, changes, subscribers: subscribers.size, accounts, cash }
+  MonthResult {
+    forecast,
+    network,
+    days,
+    replay,
+    changes,
+    subscribers: subscribers.size,
+    accounts,
+    cash,
+  }
 }
 
 fn Game.play_days(self, forecast: Forecast, network: Network) -> List<DayLog> {

@@ -76,3 +76,16 @@ pub fn Network.missing_wire(self, route: Route) -> Link? {
 pub fn Network.wired_routes(self, from: Village, to: Village) -> List<Route> {
   @routes(from, to).filter(route => @missing_wire(route) is none)
 }
+
+// The same network, with each exchange keeping to the first of its routes that's wired. Returns
+// none if no exchange has a second one.
+pub fn Network.first_choices_only(self) -> Network? {
+  var plain = copy self, has_changed = false
+  for (from, to), _ in @detours {
+    [first, _, ..] = @wired_routes(from, to) else continue
+    plain.set_detours(from, to, if first.is_detour() { [first] } else { [] })
+    has_changed = true
+  }
+
+  if has_changed { plain } else { none }
+}

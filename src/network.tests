@@ -1,4 +1,4 @@
-import ./helpers { route_of }
+import ./helpers { mesh, route_of, with_every_detour }
 
 test "the direct line is tried first, and then the detours as they were given" {
   var network = Network.new()
@@ -21,4 +21,16 @@ test "a route's first gap is found" {
   network.set_circuits(:ab, 1)
   expect network.missing_wire(route_of("BA")) is none
   expect network.missing_wire(route_of("ABCD")) == :bc
+}
+
+test "first choices keep a detour only where there's no direct wire" {
+  var network = mesh(1, 1)
+  network.set_circuits(:ad, 0)
+  network.set_circuits(:bd, 0)
+  network.set_detours(:ashby, :dunmere, [route_of("ABD"), route_of("ACD")])
+  expect network.first_choices_only() is none
+
+  plain = with_every_detour(network).first_choices_only() else panic("there are second choices")
+  expect plain.detours_for(:ashby, :dunmere) == [route_of("ACD")]
+  expect plain.detours_for(:ashby, :bramley).is_empty()
 }

@@ -1,5 +1,6 @@
 // The report at the end of a month.
 import ./almanac { DayKind }
+import ./day { DayLog }
 import ./game { MonthResult }
 import ./network { Network, calls_per_operator }
 import ./people { Person }
@@ -13,13 +14,14 @@ pub fn page(month: MonthResult) -> Text {
   losses = tally.losses(month.days)
   sections: List<Text> = [
     "--- Report for {month.forecast.month.title} ---\n" + calls(month) + worst_loss(losses),
+    second_choices(month),
     wires(month.network, usage, losses) + missing_wires(losses),
     exchanges(month.network, usage, losses),
     subscribers(month),
     accounts(month),
   ]
 
-  sections.join("\n")
+  sections.filter(section => not section.is_empty()).join("\n")
 }
 
 fn calls(month: MonthResult) -> Text {
@@ -37,6 +39,34 @@ fn worst_loss(losses: [Loss]) -> Text {
   worst = losses.first() else return "Not one call was lost.\n"
   total = losses.sum(loss => loss.calls)
   wrapped("Chief cause of lost calls: {prose.obstacle(worst.obstacle)} ({worst.calls} of {total}).")
+}
+
+// Shows whether the player's detours paid, which the figures for one routing alone can't.
+fn second_choices(month: MonthResult) -> Text {
+  replay = month.replay else return ""
+  var rows: List<List<Text>> = [["Calls lost", "As you routed", "First choice only"]]
+  for kind in DayKind.all {
+    actual = month.day(kind)
+    plain = replay[Int(kind)]
+    rows.push(["{kind.title}", lost_share(actual), lost_share(plain), "{judgment(actual, plain)}"])
+  }
+
+  "What if each exchange had tried only its first wired route?\n" + prose.columns(rows, numbers: 2)
+}
+
+fn lost_share(log: DayLog) -> Text { "{tally.count(log, :lost)} of {tally.calls(log)}" }
+
+// News travels differently on the two networks, so the number of calls can differ too. The count of
+// lost calls and their share have to agree before either routing is called better.
+fn judgment(actual: DayLog, plain: DayLog) -> Str {
+  if loses_more(actual, plain) { return "detours made it worse" }
+  if loses_more(plain, actual) { "detours helped" } else { "little to choose" }
+}
+
+fn loses_more(one: DayLog, other: DayLog) -> Bool {
+  lost = tally.count(one, :lost)
+  other_lost = tally.count(other, :lost)
+  lost > other_lost and lost * tally.calls(other) > other_lost * tally.calls(one)
 }
 
 fn wires(network: Network, usage: Usage, losses: [Loss]) -> Text {

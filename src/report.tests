@@ -1,5 +1,4 @@
 import ./company { Accounts }
-import ./day { DayLog }
 import ./game { Game }
 import ./helpers { blocked_by, connected_call, lost_call }
 import ./word_of_mouth { Changes, Joiner }
@@ -24,6 +23,7 @@ fn small_month() -> MonthResult {
         ],
       },
     ],
+    replay: none,
     changes: Changes {
       joined: [Joiner { person: Person(70), friends: [Person(0), Person(1)] }],
       left: [Person(9)],
@@ -66,4 +66,20 @@ test "the report shows lost calls, idle wires and who joined because of whom" {
 
     Rent $120 + tolls $1 - wages $160 - upkeep $16 = -$55. Cash: $7.
     """
+}
+
+fn day_with(lost: Size, connected: Size) -> DayLog {
+  failed = lost_call([blocked_by("AB", :circuits_busy(:ab))])
+  DayLog {
+    entries: List.filled(lost, failed) + List.filled(connected, connected_call("AB", 600, 601)),
+  }
+}
+
+test "each day is set beside its replay without second choices" {
+  month = MonthResult { ..small_month(), replay: [day_with(1, 2), day_with(1, 0), day_with(3, 9)] }
+  expect second_choices(month).lines()[2..].map(line => line.words().list().join(" ")) == [
+    "Quiet day 2 of 3 1 of 3 detours made it worse",
+    "Market day 0 of 1 1 of 1 detours helped",
+    "Gossip day 2 of 2 3 of 12 little to choose",
+  ]
 }
