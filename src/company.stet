@@ -4,16 +4,16 @@ import ./route { Route }
 import ./valley { Link, Village }
 
 // All money is in whole dollars.
-pub const starting_cash = 600
-pub const poles_per_mile = 10
+pub const starting_cash = 900
+pub const poles_per_mile = 5
 pub const circuit_per_mile = 15
 pub const training = 20
 
 // These are paid, or earned, each month.
 pub const upkeep_per_mile = 1
 pub const wage = 10
-pub const rent = 3
-pub const calls_per_toll_dollar = 5
+pub const rent = 2
+pub const calls_per_toll_dollar = 8
 
 pub type Count = Int where it >= 1
 

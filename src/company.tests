@@ -1,17 +1,17 @@
 test "only a link's first circuit pays for poles" {
   var company = Company.new()
   company.carry_out(:wire(:ac, 1))
-  expect company.cash == 600 - 100
+  expect company.cash == 900 - 80
   company.carry_out(:wire(:ac, 2))
-  expect company.cash == 600 - 100 - 120 and company.network.circuits(:ac) == 3
+  expect company.cash == 900 - 80 - 120 and company.network.circuits(:ac) == 3
 }
 
 test "the last dollar can be spent, and no more" {
   var company = Company.new()
-  expect company.carry_out(:hire(:ashby, 31)) fails :too_dear(620, 600)
-  expect company.carry_out(:wire(:ae, Int.max_value())) fails :too_dear(_, 600)
-  company.carry_out(:hire(:ashby, 30))
-  expect company.cash == 0 and company.network.operators(:ashby) == 31
+  expect company.carry_out(:hire(:ashby, 46)) fails :too_dear(920, 900)
+  expect company.carry_out(:wire(:ae, Int.max_value())) fails :too_dear(_, 900)
+  company.carry_out(:hire(:ashby, 45))
+  expect company.cash == 0 and company.network.operators(:ashby) == 46
 }
 
 test "a company in debt can cut back, as far as nothing" {
@@ -30,6 +30,6 @@ test "a month's accounts" {
   var company = Company.new()
   company.carry_out(:wire(:ac, 2))
   company.carry_out(:hire(:ashby, 1))
-  expect company.close_books(40, 104) == Accounts { rent: 120, tolls: 20, wages: 70, upkeep: 8 }
-  expect company.cash == 600 - 160 - 20 + 62
+  expect company.close_books(40, 111) == Accounts { rent: 80, tolls: 13, wages: 70, upkeep: 8 }
+  expect company.cash == 900 - 140 - 20 + 15
 }

@@ -11,7 +11,7 @@ const noon = 12 * 60
 pub const evening = 19 * 60
 
 // Each exchange in the middle of a route makes the line fainter, so people repeat themselves.
-pub const minutes_per_extra_exchange = 2
+pub const minutes_per_extra_exchange = 3
 
 pub table Purpose | shortest: Int | longest: Int | most_tries: Int {
   chat            | 3             | 9            | 3

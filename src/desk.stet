@@ -24,8 +24,8 @@ pub fn help() -> Text {
     An operator costs ${company.training} to train, and ${company.wage} a month. A subscriber pays ${company.rent} a month,
     and every {company.calls_per_toll_dollar} calls between villages on the sample days earn $1.
 
-    Subscribers who lose no more than a quarter of their calls recommend the
-    telephone to their friends. Those who lose half may give it up.
+    Subscribers who lose no more than a tenth of their calls recommend the
+    telephone to their friends. Those who lose a quarter may give it up.
     """
   "{commands}\n{advice}\n"
 }

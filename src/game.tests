@@ -52,8 +52,8 @@ test "a second month in debt ends the game" {
 
 test "a debt that's cleared is forgotten" {
   var game = overstaffed()
-  game.company.carry_out(:dismiss(:ashby, game.company.network.operators(:ashby) - 8))
+  game.company.carry_out(:dismiss(:ashby, game.company.network.operators(:ashby) - 3))
   expect game.play_month().cash < 0
-  game.company.carry_out(:dismiss(:ashby, 8))
+  game.company.carry_out(:dismiss(:ashby, 3))
   expect game.play_month().cash >= 0 and game.months_in_debt == 0
 }

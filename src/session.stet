@@ -106,6 +106,6 @@ table verdict(subscribers: Int) -> Str {
   0..100   => "The valley has decided that it's quicker to walk."
   100..180 => "The telephone is thought a fine thing, on days when nothing happens."
   180..240 => "A respectable concern. The postman has begun to look worried."
-  240..280 => "Nobody can remember how they managed without it."
+  240..275 => "Nobody can remember how they managed without it."
   else     => "There are no secrets left in the valley. They're putting up a statue of you."
 }

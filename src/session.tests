@@ -3,7 +3,7 @@ import ./valley { Village }
 test "an order is confirmed with its cost" {
   var session = Session.new(1)
   expect session.answer("wire a c 2").lines()
-    == ["Ashby-Coldwell now has 2 circuits.", "That cost $160, which leaves $440."]
+    == ["Ashby-Coldwell now has 2 circuits.", "That cost $140, which leaves $760."]
   expect session.answer("route a b via c") == "Ashby to Bramley: A-B (unwired), A-C-B (unwired)\n"
   expect session.answer("") == ""
 }
@@ -40,7 +40,7 @@ test "the last month's report and calls can be read once it has been played" {
 
 test "once the game is over, nothing more can be built or played" {
   var session = Session.new(1)
-  _ = session.answer("hire a 30")
+  _ = session.answer("hire a 45")
   expect session.answer("run").contains("The bank will close the company")
   expect session.answer("run").contains("=== Bankrupt ===")
   expect session.answer(each("run", "dismiss a")) == game_over

@@ -5,7 +5,7 @@ import ./people { Person, everyone }
 import ./tally
 
 // The chance that one pleased friend talks someone into it, in a month.
-const persuasion = 0.15
+const persuasion = 0.11
 
 type Mood = pleased | grumbling | fed_up
 
@@ -13,8 +13,8 @@ type Mood = pleased | grumbling | fed_up
 data Service { calls: Int = 0, lost: Int = 0 }
 
 fn Service.mood(self) -> Mood {
-  if @lost * 4 <= @calls { return :pleased }
-  if @lost >= 3 and @lost * 2 >= @calls { :fed_up } else { :grumbling }
+  if @lost * 10 <= @calls { return :pleased }
+  if @lost >= 3 and @lost * 4 >= @calls { :fed_up } else { :grumbling }
 }
 
 pub data Joiner { person: Person, friends: List<Person> }

@@ -5,12 +5,12 @@ import ./helpers { blocked_by, community_of, lost_call }
 fn mood_after(calls: Int, lost: Int) -> Mood { Service { calls, lost }.mood() }
 
 test mood_after {
-  0, 0 => :pleased
-  8, 2 => :pleased
-  7, 2 => :grumbling
-  2, 2 => :grumbling
-  7, 3 => :grumbling
-  6, 3 => :fed_up
+  0, 0  => :pleased
+  20, 2 => :pleased
+  19, 2 => :grumbling
+  2, 2  => :grumbling
+  13, 3 => :grumbling
+  12, 3 => :fed_up
 }
 
 fn three_lost_calls_each(callers: [Person]) -> DayLog {

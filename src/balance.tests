@@ -1,0 +1,54 @@
+// Keeps the game's lessons true when its numbers are tuned. No rule forces these outcomes.
+import ./almanac { Stir }
+import ./day { DayPlan, News }
+import ./game { Game }
+import ./helpers { community_of, mesh, with_every_detour }
+import ./network { Network }
+import ./tally
+import ./valley { Link }
+import ./command
+
+fn calls_lost(plan: DayPlan, network: Network) -> Int {
+  tally.count(day.play(plan, community_of(Int(plan.seed), 1), network), :lost)
+}
+
+test "the same detours help on a quiet day, and make a scandal worse" {
+  seed = u64(each(1..=3))
+  direct = mesh(2, 9)
+  helpful = with_every_detour(direct)
+  quiet = DayPlan { seed }
+  scandal = DayPlan {
+    seed,
+    news: News { village: :ashby, minute: 600, eagerness: Stir.scandal.eagerness },
+  }
+
+  expect calls_lost(quiet, helpful) < calls_lost(quiet, direct)
+  expect calls_lost(scandal, helpful) > calls_lost(scandal, direct)
+}
+
+// Starts with a hub at Coldwell. A diligent player then spends each month's money on what lost
+// calls.
+fn subscribers_after_a_year(is_diligent: Bool) -> Int {
+  var year = Game.new(1)
+  for link in [Link.ac, :bc, :cd, :ce, :cf] { year.company.carry_out(:wire(link, 1)) }
+  some(:order(through_hub)) = command.parse("route all all via c") else panic("that's an order")
+  year.company.carry_out(through_hub)
+  while year.ending() is none {
+    month = year.play_month()
+    if not is_diligent { continue }
+    for loss in tally.losses(month.days) {
+      year.company.carry_out(match loss.obstacle {
+        :no_wire(link) | :circuits_busy(link) => :wire(link, 1)
+        :operators_busy(village) => :hire(village, 1)
+      }) catch :too_dear(_, _) {}
+    }
+  }
+
+  year.community.subscribers.size
+}
+
+test "following the reports wins most of the valley, and neglect doesn't" {
+  set_time_limit(120s)
+  expect subscribers_after_a_year(is_diligent: true) > 220
+  expect subscribers_after_a_year(is_diligent: false) < 120
+}
