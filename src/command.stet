@@ -11,6 +11,7 @@ pub table Verb | example: Str             | meaning: Str {
   hire         | "hire C [2]"             | "take on operators"
   dismiss      | "dismiss C [2]"          | "let operators go"
   route        | "route A D via C or F E" | "if A-D is busy, A tries A-C-D, and then A-F-E-D"
+  undo         | "undo"                   | "take back this month's latest order, and its cost"
   routes       | "routes"                 | "list every exchange's alternatives"
   map          | "map"                    | "show the wires, the operators and the prices"
   run          | "run"                    | "play out the month"
@@ -22,6 +23,7 @@ pub table Verb | example: Str             | meaning: Str {
 
 pub type Command =
   | order(Order)
+  | undo
   | routes
   | map
   | run
@@ -60,6 +62,7 @@ pub fn parse(line: Str) -> Command? {
     (:route, [from, to, "none"]) => :order(:route(detour_lists(parse_ends(from, to), [])))
     (:route, [from, to, "via", ..]) =>
       :order(:route(detour_lists(parse_ends(from, to), parse_alternatives(words[4..]))))
+    (:undo, []) => :undo
     (:routes, []) => :routes
     (:map, []) => :map
     (:run, []) => :run

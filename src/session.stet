@@ -1,6 +1,6 @@
 // The conversation with the player: a line comes in, and whole lines go out.
 import ./command { Command }
-import ./company { Order }
+import ./company { Company, Order }
 import ./daybook
 import ./desk
 import ./game { Ending, Game, MonthResult }
@@ -15,6 +15,7 @@ const game_over = "The game is over. You can still look around, or type \"quit\"
 pub type Session {
   seed: Int,
   game: Game,
+  before_orders: List<Company> = [],  // The company as it was before each of this month's orders.
   last_month: MonthResult? = none,
   pub readonly has_quit: Bool = false,
 }
@@ -43,6 +44,7 @@ pub fn Session.answer(edit self, line: Str) -> Text {
 fn Session.obey(edit self, request: Command) -> Text {
   match request {
     :order(order) => @give_order(order)
+    :undo => @undo()
     :run => @run_month()
     :report => report.page(@last_month else return too_early)
     :calls(kind, filters) => daybook.calls(@last_month else return too_early, kind, filters)
@@ -58,9 +60,11 @@ fn Session.obey(edit self, request: Command) -> Text {
 
 fn Session.give_order(edit self, order: Order) -> Text {
   if @game.ending() is not none { return game_over }
+  before = @game.company
   edit firm = @game.company
   price = firm.price(order)
   firm.carry_out(order) catch reason { return desk.refusal(reason) }
+  @before_orders.push(before)
   bill = if price > 0 {
     "That cost {dollars(price)}, which leaves {dollars(firm.cash)}.\n"
   } else {
@@ -70,10 +74,17 @@ fn Session.give_order(edit self, order: Order) -> Text {
   desk.confirmation(order, firm.network) + bill
 }
 
+fn Session.undo(edit self) -> Text {
+  before = @before_orders.pop() else return "There's no order this month to take back.\n"
+  @game.company = before
+  "The order is taken back. The company has {dollars(@game.company.cash)}.\n"
+}
+
 fn Session.run_month(edit self) -> Text {
   if @game.ending() is not none { return game_over }
   month = @game.play_month()
   @last_month = month
+  @before_orders.clear()
   "\n{daybook.highlights(month)}\n{report.page(month)}\n{@briefing()}"
 }
 

@@ -26,6 +26,20 @@ test "a line that's refused is explained, and changes nothing" {
   expect session.game.company == Game.new(1).company
 }
 
+test "undo takes back orders one at a time, but not once the month has been played" {
+  var session = Session.new(1)
+  for line in ["wire a c", "route all all via c", "hire a", "hire a 999"] {
+    _ = session.answer(line)
+  }
+
+  expect session.answer("undo") == "The order is taken back. The company has $820.\n"
+  for _ in 0..2 { _ = session.answer("undo") }
+  expect session.game.company == Company.new()
+
+  for line in ["wire a c", "run"] { _ = session.answer(line) }
+  expect session.answer("undo") == "There's no order this month to take back.\n"
+}
+
 test "the last month's report and calls can be read once it has been played" {
   var session = Session.new(1)
   expect session.answer(each("report", "calls quiet")) == too_early
