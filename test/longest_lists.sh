@@ -1,0 +1,36 @@
+#!/bin/sh
+# Grows a network until December's scandal, which it meets with every possible detour: all 64, for
+# each of the 30 pairs of villages.
+set -eu
+
+# Prints every way on from the villages in $1 that passes through at most four in all.
+ways() {
+  for next in a b c d e f; do
+    case "$1" in *$next*) continue ;; esac
+    printf '%s,' "$1 $next"
+    if [ "${#1}" -lt 6 ]; then (ways "$1 $next"); fi
+  done
+}
+
+{
+  printf 'wire c %s 2\n' a b d e f
+  echo 'route all all via c'
+  for village in a b d e f a b d e f a; do
+    printf 'hire c\nwire c %s\nrun\n' "$village"
+  done
+  printf 'wire %s\n' 'a b' 'b d' 'd e' 'e f' 'f a'
+  echo "route all all via $(ways '')"
+  echo run
+  echo 'calls gossip lost'
+} | "$PROGRAM" --seed 1 > out
+
+grep -q '^=== The year is out ===$' out
+grep -q '^What if each exchange had tried only its first wired route' out
+
+# Each lost call names what blocked all 65 of its routes, and none of those has a stop twice.
+sed '1,/^The game is over/d' out > lost
+calls=$(grep -c ' rings ' lost)
+local_calls=$(grep -c '^ *[A-F]: no operator' lost || true)
+test "$calls" -gt 100
+test "$(grep -cE '^ +[A-F](-[A-F])+: .*(wire|busy|no operator)' lost)" = $((65 * (calls - local_calls)))
+if grep '^  *[A-F-]*\([A-F]\)[A-F-]*\1' lost; then exit 1; fi
