@@ -30,8 +30,8 @@ pub fn Session.opening(self) -> Text {
     year to get the valley talking. People take a telephone when their friends have
     one that works.
 
-    To begin, try "wire Ashby Coldwell", "route all all via Coldwell" and "run".
-    Type "help" for the rest.
+    To begin, join each village to Coldwell, as in "wire Ashby Coldwell 2". Then
+    type "route all all via Coldwell" and "run". Type "help" for the rest.
     """
   "{welcome}\n\n{valley_map.page(@game.company)}\n{@briefing()}"
 }

@@ -87,3 +87,14 @@ test "any play is answered in whole lines that fit a terminal" (seed: Int, moves
     expect reply.ends_with("\n") and reply.lines().filter(row => row.size > 80) == []
   }
 }
+
+test "the opening advice is affordable, reaches every village and wins subscribers" {
+  var session = Session.new(each(1..=3))
+  for village in ["a", "b", "d", "e", "f"] {
+    expect session.answer("wire {village} Coldwell 2").contains("which leaves")
+  }
+
+  _ = session.answer("route all all via Coldwell")
+  played = session.answer("run")
+  expect played.contains("Who joined") and not played.contains("for want of a wire")
+}
