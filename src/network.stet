@@ -62,7 +62,8 @@ pub fn Network.detours_for(self, from: Village, to: Village) -> [Route] {
 
 // All that an operator tries for a call, in order.
 pub fn Network.routes(self, from: Village, to: Village) -> List<Route> {
-  claim result.size > 0 and every route in result { route.runs(from, to) }
+  claim result.first() == Route.direct(from, to)
+  claim every route in result { route.runs(from, to) }
 
   [Route.direct(from, to)] + @detours_for(from, to)
 }

@@ -83,3 +83,5 @@ test "each day is set beside its replay without second choices" {
     "Gossip day 2 of 2 3 of 12 little to choose",
   ]
 }
+
+expect worst_loss([]) == "Not one call was lost.\n"

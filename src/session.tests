@@ -16,6 +16,8 @@ test "a line that's refused is explained, and changes nothing" {
     "dismiss a 2",
     "route all all via c or d d",
     "dance",
+    "calls sunday",
+    "calls quiet loud",
     "hire",
     "hire z",
     "hire a 0",
@@ -97,4 +99,9 @@ test "the opening advice is affordable, reaches every village and wins subscribe
   _ = session.answer("route all all via Coldwell")
   played = session.answer("run")
   expect played.contains("Who joined") and not played.contains("for want of a wire")
+}
+
+test "the year ends with a verdict on the number of subscribers" {
+  expect closing(:year_over, 99, 5).contains("quicker to walk")
+  expect closing(:year_over, 275, 5).contains("statue")
 }
