@@ -19,3 +19,27 @@ SPEC.md is a short brief, so these were decided without the owner.
 5. Every failed call names what blocked it, and that thing really was in the way.
 6. I can't spend money that I don't have, and an order that's refused changes nothing.
 7. Whoever joins "because of friends" has those friends, and they already had telephones.
+
+## Other rules
+- Calls both ways share a link's circuits, but a list of alternatives is for calls one way.
+- `route` replaces each list that it covers. With `all`, an alternative is left out of the lists for
+  calls that begin or end on it, so `route all all via C` clears the lists to and from Coldwell.
+- An alternative that's listed twice, or that suits none of the calls, refuses the whole command.
+  One that isn't wired yet is accepted, and marked.
+- A call within one village needs an operator and no wire, and earns no toll.
+- Each exchange in the middle of a route makes the call three minutes longer.
+- If several things block a route, a missing wire is named first, then operators, then circuits.
+- A caller who fails tries again within minutes: up to three tries for a chat, four about the
+  market and six with news. Someone who is on another call waits, and that isn't a try.
+- A call's last try decides whether it counts as lost or as engaged. Engaged calls upset nobody.
+- The report puts each lost call down to what blocked its first fully wired route, or else to the
+  direct line's missing wire. `calls` shows what blocked each of its routes.
+- People only ring friends who subscribe. News starts with one village's founders, travels only by
+  telephone, and is passed on only the first time that it's heard.
+- A wire's idle share is of its circuits' time from 08:00 to 19:00, or to the end of the day's last
+  call if that's later. Its detour share is of the time that it was in use.
+- Detours are said to have helped, or hurt, only if the number of lost calls and their share agree.
+- A subscriber who lost at most a tenth of the month's calls has an 11% chance of persuading each
+  friend. One who lost a quarter, and at least three, leaves, and may be persuaded again later.
+- Each village has six founders, who subscribe from the start and never leave.
+- Cutting a link's last circuit takes its poles down too, so they'd have to be paid for again.
