@@ -28,10 +28,13 @@ fn audit(log: DayLog, network: Network) {
     expect entry.attempt.blocked.map(blocked => blocked.route)
       == routes[..first_clear else routes.size]
     for blocked in entry.attempt.blocked {
+      is_wired = blocked.route.links.all(link => network.circuits(link) > 0)
+      is_minded = not blocked.route.stops.any(stop => full_stops.has(stop))
       expect match blocked.obstacle {
         :no_wire(link) => blocked.route.links.has(link) and network.circuits(link) == 0
-        :circuits_busy(link) => blocked.route.links.has(link) and full_links.has(link)
-        :operators_busy(stop) => blocked.route.stops.has(stop) and full_stops.has(stop)
+        :circuits_busy(link) =>
+          blocked.route.links.has(link) and full_links.has(link) and is_wired and is_minded
+        :operators_busy(stop) => blocked.route.stops.has(stop) and full_stops.has(stop) and is_wired
       }
     }
 

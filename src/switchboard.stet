@@ -61,6 +61,17 @@ spec fn Switchboard.is_in_the_way(self, obstacle: Obstacle, route: Route) -> Boo
   }
 }
 
+// Of several things in the way, a missing wire is named first, then operators, then circuits.
+spec fn Switchboard.is_named_first(self, obstacle: Obstacle, route: Route) -> Bool {
+  is_wired = every link in route.links { @network.circuits(link) > 0 }
+  is_minded = every stop in route.stops { calls_through(@calls, stop) < @network.call_limit(stop) }
+  match obstacle {
+    :no_wire(_) => true
+    :operators_busy(_) => is_wired
+    :circuits_busy(_) => is_wired and is_minded
+  }
+}
+
 pub fn Switchboard.new(take network: Network) -> Switchboard {
   Switchboard {
     network,
@@ -79,6 +90,7 @@ pub fn Switchboard.is_talking(self, person: Person) -> Bool {
 
 fn Switchboard.obstacle(self, route: Route) -> Obstacle? {
   claim if result is some(found) { @is_in_the_way(found, route) } else { @is_clear(route) }
+  claim if result is some(found) { @is_named_first(found, route) }
 
   // A missing wire is named first, since no amount of waiting would mend it.
   if @network.missing_wire(route) is some(link) { return :no_wire(link) }
@@ -99,7 +111,9 @@ spec fn Switchboard.follows_list(self, attempt: Attempt, routes: [Route]) -> Boo
   tried = attempt.blocked.size
   tried <= routes.size
     and (every at, blocked in attempt.blocked {
-      blocked.route == routes[at] and @is_in_the_way(blocked.obstacle, blocked.route)
+      blocked.route == routes[at]
+        and @is_in_the_way(blocked.obstacle, blocked.route)
+        and @is_named_first(blocked.obstacle, blocked.route)
     })
     and match attempt.outcome {
       :connected(route) | :engaged(route) =>

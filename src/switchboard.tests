@@ -65,3 +65,13 @@ test "a missing wire is named before a missing operator" {
   var board = Switchboard.new(mesh(0, 0))
   expect board.ring(:ashby, :bramley, 0).blocked == [blocked_by("AB", :no_wire(:ab))]
 }
+
+test "busy operators are named before busy circuits, even further along the route" {
+  var network = mesh(1, 1)
+  network.set_detours(:ashby, :coldwell, [route_of("ABC")])
+  network.set_operators(:coldwell, 0)
+  var board = Switchboard.new(network)
+  expect board.ring(:ashby, :bramley, 0).outcome == :connected(route_of("AB"))
+  expect board.ring(:ashby, :coldwell, 1).blocked[1]
+    == blocked_by("ABC", :operators_busy(:coldwell))
+}
