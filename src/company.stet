@@ -52,15 +52,63 @@ pub fn Company.price(self, order: Order) -> i128 {
   }
 }
 
+// Whether `after` is `before` with this order carried out, and with nothing else changed.
+pub spec fn is_carried_out(order: Order, before: Network, after: Network) -> Bool {
+  (every link: Link {
+    after.circuits(link) == before.circuits(link) + circuits_added(order, link)
+  })
+    and (every village: Village {
+      after.operators(village) == before.operators(village) + operators_added(order, village)
+    })
+    and every from: Village {
+      every to: Village {
+        lists = if order is :route(given) { given } else { [] }
+        after.detours_for(from, to) == detours_after(lists, before, from, to)
+      }
+    }
+}
+
+spec fn circuits_added(order: Order, link: Link) -> Int {
+  match order {
+    :wire(named, count) if named == link => count
+    :cut(named, count) if named == link => -count
+    else => 0
+  }
+}
+
+spec fn operators_added(order: Order, village: Village) -> Int {
+  match order {
+    :hire(named, count) if named == village => count
+    :dismiss(named, count) if named == village => -count
+    else => 0
+  }
+}
+
+// The last of the lists that's for these calls, or else the one that they had before.
+spec fn detours_after(lists: [DetourList], before: Network, from: Village, to: Village) -> [Route] {
+  last = lists.last() else return before.detours_for(from, to)
+  if last.from == from and last.to == to { return last.detours }
+  detours_after(lists[..lists.size - 1], before, from, to)
+}
+
 pub fn Company.carry_out(edit self, order: Order) {
   claim if succeeds {
-    @cash == old @cash - (old self).price(order)
+    @cash == old @cash - (old self).price(order) and is_carried_out(order, old @network, @network)
   } else {
     identical(self, old self)
   }
 
   // No order makes money, or starts or deepens a debt.
   claim min(old @cash, 0) <= @cash <= old @cash
+
+  // Nothing is built, and nobody is hired, for free.
+  claim if @cash == old @cash {
+    (every link: Link { @network.circuits(link) <= (old @network).circuits(link) })
+      and every village: Village {
+        @network.operators(village) <= (old @network).operators(village)
+      }
+  }
+
   claim succeeds == match order {
     :wire(_, _) | :hire(_, _) => (old self).price(order) <= old @cash
     :cut(link, count) => count <= (old @network).circuits(link)
@@ -84,7 +132,11 @@ pub fn Company.carry_out(edit self, order: Order) {
       if count > operators { fail Refusal.too_few_operators(village, operators) }
       @network.set_operators(village, operators - count)
     }
-    :route(lists) => for list in lists { @network.set_detours(list.from, list.to, list.detours) }
+    :route(lists) => for at, list in lists {
+      invariant is_carried_out(:route(lists[..at]), old @network, @network)
+
+      @network.set_detours(list.from, list.to, list.detours)
+    }
   }
 
   @cash -= Int(price)
@@ -93,6 +145,7 @@ pub fn Company.carry_out(edit self, order: Order) {
 // `toll_calls` is how many calls between villages got through on the sample days.
 pub fn Company.close_books(edit self, subscribers: Int, toll_calls: Int) -> Accounts {
   claim @cash == old @cash + result.profit()
+  claim identical(@network, old @network)
 
   accounts = Accounts {
     rent: subscribers * rent,

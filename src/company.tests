@@ -1,3 +1,5 @@
+import ./helpers { mesh, route_of, with_every_detour }
+
 test "only a link's first circuit pays for poles" {
   var company = Company.new()
   company.carry_out(:wire(:ac, 1))
@@ -32,4 +34,36 @@ test "a month's accounts" {
   company.carry_out(:hire(:ashby, 1))
   expect company.close_books(40, 111) == Accounts { rent: 80, tolls: 13, wages: 70, upkeep: 8 }
   expect company.cash == 900 - 140 - 20 + 15
+}
+
+test "an accepted order changes what it names, and nothing else" {
+  var company = Company { cash: 900, network: with_every_detour(mesh(2, 2)) }
+  var expected = copy company.network
+  company.carry_out(:wire(:bd, 3))
+  expected.set_circuits(:bd, 5)
+  company.carry_out(:cut(:ac, 1))
+  expected.set_circuits(:ac, 1)
+  company.carry_out(:hire(:foxley, 2))
+  expected.set_operators(:foxley, 4)
+  company.carry_out(:dismiss(:bramley, 2))
+  expected.set_operators(:bramley, 0)
+  expect company.network == expected
+
+  detours = [route_of("AFED"), route_of("ACD")]
+  company.carry_out(:route([
+    DetourList { from: :ashby, to: :dunmere, detours },
+    DetourList { from: :coldwell, to: :ashby, detours: [] },
+  ]))
+  expected.set_detours(:ashby, :dunmere, detours)
+  expected.set_detours(:coldwell, :ashby, [])
+  expect company.network == expected
+}
+
+test "cutting a link's last circuit takes its poles down too" {
+  var company = Company.new()
+  company.carry_out(:wire(:ac, 2))
+  company.carry_out(:cut(:ac, 1))
+  expect company.price(:wire(:ac, 1)) == 60
+  company.carry_out(:cut(:ac, 1))
+  expect company.price(:wire(:ac, 1)) == 80
 }
