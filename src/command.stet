@@ -47,7 +47,18 @@ pub type Mistake =
 pub fn parse(line: Str) -> Command? {
   // A comma between alternatives means the same as "or".
   plain = line.lower_ascii().replace(",", " or ")
-  words = plain.words().list()
+  parse_words(plain.words().list())
+}
+
+fn parse_words(words: [Str]) -> Command? {
+  // A route command has a list for just the calls that it names, and each has the alternatives that
+  // were typed, in that order.
+  claim if succeeds and words is ["route", from, to, "via", ..] {
+    result is some(:order(:route(lists)))
+      and are_named(lists.map(list => (list.from, list.to)), from, to)
+      and every list in lists { is_as_typed(list, typed_alternatives(words[4..])) }
+  }
+
   first = try words.first()
   verb = Verb.from_name(first) else fail Mistake.unknown_verb(first)
   match (verb, words[1..]) {
@@ -72,6 +83,51 @@ pub fn parse(line: Str) -> Command? {
     (:quit, []) => :quit
     else => fail Mistake.usage(verb)
   }
+}
+
+spec fn are_named(ends: [(Village, Village)], from_word: Str, to_word: Str) -> Bool {
+  every from: Village {
+    every to: Village {
+      ends.has((from, to))
+        == (from != to and stands_for(from_word, from) and stands_for(to_word, to))
+    }
+  }
+}
+
+spec fn stands_for(word: Str, village: Village) -> Bool {
+  word == "all" or village_named(word) == village
+}
+
+// The villages that are named between one "or" and the next.
+spec fn typed_alternatives(words: [Str]) -> [[Village]] {
+  villages_in(words.split_where(word => word == "or"))
+}
+
+spec fn villages_in(groups: [[Str]]) -> [[Village]] {
+  names = groups.last() else return []
+  earlier = villages_in(groups[..groups.size - 1])
+  if names.is_empty() { earlier } else { earlier + [names.filter_map(name => village_named(name))] }
+}
+
+// No word is longer than this, but a proof's words have no limit.
+spec fn village_named(word: Str) -> Village? {
+  if word.size <= Size.max_items() { Village.named(word) } else { none }
+}
+
+spec fn is_as_typed(list: DetourList, alternatives: [[Village]]) -> Bool {
+  list.detours.map(detour => detour.stops) == ways(list.from, alternatives, list.to)
+}
+
+// The stops of each alternative in turn, apart from one that would visit an exchange twice.
+spec fn ways(from: Village, alternatives: [[Village]], to: Village) -> [[Village]] {
+  via = alternatives.last() else return []
+  earlier = ways(from, alternatives[..alternatives.size - 1], to)
+  stops = [from] + via + [to]
+  if has_no_loop(stops) { earlier + [stops] } else { earlier }
+}
+
+spec fn has_no_loop(stops: [Village]) -> Bool {
+  every at in 0..stops.size { not stops[..at].has(stops[at]) }
 }
 
 fn parse_village(word: Str) -> Village {
@@ -100,13 +156,35 @@ fn parse_filter(word: Str) -> Filter {
 }
 
 fn parse_village_or_all(word: Str) -> List<Village> {
+  claim if succeeds {
+    every village: Village { result.has(village) == stands_for(word, village) }
+  }
+
   if word == "all" { Village.all } else { [parse_village(word)] }
 }
 
 fn parse_ends(from_word: Str, to_word: Str) -> List<(Village, Village)> {
+  claim if succeeds { are_named(result, from_word, to_word) }
+
+  froms = parse_village_or_all(from_word)
+  tos = parse_village_or_all(to_word)
   var ends = List<(Village, Village)>()
-  for from in parse_village_or_all(from_word) {
-    for to in parse_village_or_all(to_word) {
+  for row, from in froms {
+    invariant every a: Village {
+      every b: Village {
+        ends.has((a, b)) == (a != b and froms[..row].has(a) and tos.has(b))
+      }
+    }
+
+    spec earlier = ends
+    for column, to in tos {
+      invariant every a: Village {
+        every b: Village {
+          ends.has((a, b))
+            == (earlier.has((a, b)) or (a != b and a == from and tos[..column].has(b)))
+        }
+      }
+
       if from != to { ends.push((from, to)) }
     }
   }
@@ -117,10 +195,16 @@ fn parse_ends(from_word: Str, to_word: Str) -> List<(Village, Village)> {
 
 // Each alternative is the list of villages that it passes through.
 fn parse_alternatives(words: [Str]) -> List<List<Village>> {
+  claim if succeeds { result == typed_alternatives(words) }
+
   var alternatives = List<List<Village>>()
-  for names in words.split_where(word => word == "or") {
+  groups = words.split_where(word => word == "or")
+  for at, names in groups {
+    invariant alternatives == villages_in(groups[..at])
+
     if names.is_empty() { continue }  // This allows "B, C, or D".
     via = names.map(parse_village)
+    prove via == names.filter_map(name => village_named(name))
     if alternatives.has(via) { fail Mistake.listed_twice(via) }
     alternatives.push(via)
   }
@@ -132,15 +216,29 @@ fn parse_alternatives(words: [Str]) -> List<List<Village>> {
 // With "all", an alternative is left out for the calls that begin or end on it. One that suits none
 // of the calls is a mistake.
 fn detour_lists(ends: [(Village, Village)], alternatives: [List<Village>]) -> List<DetourList> {
+  claim if succeeds { result.map(list => (list.from, list.to)) == ends }
+  claim if succeeds {
+    every list in result { is_as_typed(list, alternatives) }
+  }
+
   for via in alternatives {
     if ends.all(((from, to)) => detour(from, via, to) is none) { fail Mistake.visits_twice(via) }
   }
 
-  ends.map(((from, to)) => DetourList {
-    from,
-    to,
-    detours: alternatives.filter_map(via => detour(from, via, to)),
-  })
+  ends.map(((from, to)) => detour_list(from, alternatives, to))
+}
+
+fn detour_list(from: Village, alternatives: [List<Village>], to: Village) -> DetourList {
+  claim result.from == from and result.to == to and is_as_typed(result, alternatives)
+
+  var detours = List<Route>()
+  for at, via in alternatives {
+    invariant detours.map(detour => detour.stops) == ways(from, alternatives[..at], to)
+
+    if detour(from, via, to) is some(route) { detours.push(route) }
+  }
+
+  DetourList { from, to, detours }
 }
 
 fn detour(from: Village, via: [Village], to: Village) -> Route? {

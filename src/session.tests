@@ -1,3 +1,5 @@
+import ./helpers { route_of }
+import ./route { Route }
 import ./valley { Village }
 
 test "an order is confirmed with its cost" {
@@ -104,4 +106,52 @@ test "the opening advice is affordable, reaches every village and wins subscribe
 test "the year ends with a verdict on the number of subscribers" {
   expect closing(:year_over, 99, 5).contains("quicker to walk")
   expect closing(:year_over, 275, 5).contains("statue")
+}
+
+type Separator = word | comma | both
+
+// `none` stands for "all".
+data Rerouting { from: Village?, to: Village?, ways: List<List<Village>>, separator: Separator }
+
+fn Rerouting.alternatives(self) -> List<Text> {
+  without_loops =
+    @ways.map(via => Set.of(via.first_items(3)).keys().map(stop => stop.initial).join(""))
+  Set.of(without_loops.filter(via => not via.is_empty())).keys()
+}
+
+fn Rerouting.line(self) -> Text {
+  ends = "{@from?.title else "all"} {@to?.initial else "ALL"}"
+  spaced = @alternatives().map(via => via.char_list().map(letter => "{letter}").join(" "))
+  if spaced.is_empty() { return "route {ends} none" }
+  "route {ends} via " + spaced.join([" or ", ",", ", or "][Int(@separator)])
+}
+
+fn avoids(via: Str, from: Village, to: Village) -> Bool {
+  not via.contains(from.initial) and not via.contains(to.initial)
+}
+
+test "operators get the alternatives last typed for their calls, in that order" (
+  commands: List<Rerouting>,
+) {
+  pairs = Village.all.flat_map(from => Village.all.map(to => (from, to)))
+  var session = Session.new(1), model = Map<(Village, Village), List<Route>>()
+  for typed in commands {
+    _ = session.answer(typed.line())
+    alternatives = typed.alternatives()
+    covered = pairs.filter(((from, to)) => {
+      from != to and (typed.from else from) == from and (typed.to else to) == to
+    })
+
+    if alternatives.all(via => covered.any(((from, to)) => avoids(via, from, to))) {
+      for (from, to) in covered {
+        model[(from, to)] = alternatives
+          .filter(via => avoids(via, from, to))
+          .map(via => route_of("{from.initial}{via}{to.initial}"))
+      }
+    }
+
+    for (from, to) in pairs {
+      expect session.game.company.network.routes(from, to)[1..] == (model.get((from, to)) else [])
+    }
+  }
 }
