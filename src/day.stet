@@ -58,6 +58,7 @@ type Wish {
   tries: Int = 0,
   rng: Rng,
 }
+  claim @purpose.shortest <= @minutes <= @purpose.longest
 
 type Action = hang_up(Person) | hear(listener: Person, teller: Person?) | ring(Wish)
 type Event { minute: Int, serial: Int, action: Action }
@@ -66,19 +67,77 @@ type Event { minute: Int, serial: Int, action: Action }
 fn Event.turn(self) -> (Int, Bool, Int) { (@minute, @action is :ring(_), @serial) }
 fn is_sooner(a: Event, b: Event) -> Bool { a.turn() < b.turn() }
 
+// What has yet to happen today.
+type Agenda {
+  events: Heap<Event> = Heap(),
+  events_scheduled: Int = 0,
+  now: ProofOnly<Int> = proof_only(Int.min_value()),  // The minute of the latest event to be taken.
+}
+  claim is_heap(@events.items(), is_sooner)
+  claim every event in @events.items() { event.minute >= @now }
+
+spec fn Event.is_hang_up(self, caller: Person, minute: Int) -> Bool {
+  @action is :hang_up(person) and person == caller and @minute == minute
+}
+
+spec fn Agenda.hang_ups(self, caller: Person, minute: Int) -> Int {
+  @events.items().count(event => event.is_hang_up(caller, minute))
+}
+
+fn Agenda.schedule(edit self, minute: Int, take action: Action) {
+  proved require minute >= @now
+  claim @now == old @now
+  claim every caller: Person {
+    every end: Int {
+      is_added = old action is :hang_up(person) and person == caller and minute == end
+      @hang_ups(caller, end) == (old self).hang_ups(caller, end) + Int(is_added)
+    }
+  }
+
+  @events.push(Event { minute, serial: @events_scheduled, action }, is_sooner)
+  @events_scheduled += 1
+}
+
+fn Agenda.next(edit self) -> Event? {
+  // Time never runs backward, and the day goes on until the last hang-up.
+  claim if result is some(event) { old @now <= event.minute == @now } else { @now == old @now }
+  claim every caller: Person {
+    every end: Int {
+      (old self).hang_ups(caller, end)
+        == if result is some(event) {
+          @hang_ups(caller, end) + Int(event.is_hang_up(caller, end))
+        } else {
+          0
+        }
+    }
+  }
+
+  // Nobody rings while a hang-up is due.
+  claim if result is some(event) and event.action is :ring(_) {
+    every caller: Person {
+      every end: Int {
+        if end <= @now { @hang_ups(caller, end) == 0 }
+      }
+    }
+  }
+
+  event = try @events.pop(is_sooner)
+  @now = proof_only(event.minute)
+  event
+}
+
 type Day {
   plan: DayPlan,
   community: read Community,
   board: Switchboard,
-  agenda: Heap<Event> = Heap(),
-  events_scheduled: Int = 0,
+  agenda: Agenda = Agenda {},
   log: DayLog = DayLog {},
 }
 
 pub fn play(plan: DayPlan, community: Community, network: Network) -> DayLog {
   var day = Day { plan, community, board: Switchboard.new(network) }
   day.plan_calls()
-  while day.agenda.pop(is_sooner) is some(event) {
+  while day.agenda.next() is some(event) {
     match event.action {
       // allow(slow-guard): at most 150 calls are in progress.
       :hang_up(caller) => day.board.hang_up(caller)
@@ -90,12 +149,9 @@ pub fn play(plan: DayPlan, community: Community, network: Network) -> DayLog {
   day.log
 }
 
-fn Day.schedule(edit self, minute: Int, take action: Action) {
-  @agenda.push(Event { minute, serial: @events_scheduled, action }, is_sooner)
-  @events_scheduled += 1
-}
-
 fn Day.plan_calls(edit self) {
+  proved require @agenda.now == Int.min_value()
+
   community = @community
   for caller in community.subscribers {
     for friend in community.friends_on_the_line(caller) {
@@ -106,7 +162,7 @@ fn Day.plan_calls(edit self) {
     }
 
     if @plan.news is some(news) and caller.is_founder() and caller.village() == news.village {
-      @schedule(news.minute, :hear(caller, none))
+      @agenda.schedule(news.minute, :hear(caller, none))
     }
   }
 }
@@ -114,6 +170,8 @@ fn Day.plan_calls(edit self) {
 // People pass the news on only the first time that they hear it. They can't tell who else knows, so
 // they may ring any friend but the one who told them.
 fn Day.hear(edit self, minute: Int, listener: Person, teller: Person?) {
+  proved require minute == @agenda.now
+
   if @log.heard_news.has(listener) { return }
   @log.heard_news.add(listener)
   news = @plan.news else panic("there's only something to hear on a day with news")
@@ -133,18 +191,22 @@ fn Day.consider(
   from: Int,
   until: Int,
 ) {
+  proved require from >= @agenda.now
+
   stream = (Int(purpose) * population + Int(caller)) * population + Int(callee)
   var rng = random.stream(@plan.seed, stream)
   if not rng.chance(chance) { return }
   minute = rng.between(from, until - 1)
   minutes = rng.between(purpose.shortest, purpose.longest)
   patience = rng.between(2, purpose.most_tries)
-  @schedule(minute, :ring(Wish { caller, callee, purpose, minutes, patience, rng }))
+  @agenda.schedule(minute, :ring(Wish { caller, callee, purpose, minutes, patience, rng }))
 }
 
 fn Day.ring(edit self, minute: Int, take wish: Wish) {
+  proved require minute == @agenda.now
+
   // Someone who is on another call finishes that first, which doesn't count as a try.
-  if @board.is_talking(wish.caller) { return @schedule(minute + 1, :ring(wish)) }
+  if @board.is_talking(wish.caller) { return @agenda.schedule(minute + 1, :ring(wish)) }
 
   wish.tries += 1
   attempt = @board.place(wish.caller, wish.callee)
@@ -153,12 +215,12 @@ fn Day.ring(edit self, minute: Int, take wish: Wish) {
   @log.entries.push(Entry { minute, caller, callee, purpose, try_number: tries, attempt, sequel })
   match sequel {
     :talks_until(end) => {
-      @schedule(end, :hang_up(caller))
-      if purpose is :news { @schedule(end, :hear(callee, caller)) }
+      @agenda.schedule(end, :hang_up(caller))
+      if purpose is :news { @agenda.schedule(end, :hear(callee, caller)) }
     }
     :tries_again => {
       pause = wish.rng.between(2, 8)
-      @schedule(minute + pause, :ring(wish))
+      @agenda.schedule(minute + pause, :ring(wish))
     }
     :gives_up => {}
   }
