@@ -1,9 +1,12 @@
 // Plays one sample day, call by call.
+part proofs/day
+
 import random { Rng }
+import ./audit { call_going_on, calls_going_on }
 import ./network { Network }
 import ./people { Friendships, Person, population }
-import ./switchboard { Attempt, Switchboard }
-import ./valley { Village }
+import ./switchboard { Attempt, Call, Switchboard }
+import ./valley { Link, Village }
 
 // Times are in minutes after midnight.
 pub const morning = 8 * 60
@@ -132,21 +135,90 @@ type Day {
   board: Switchboard,
   agenda: Agenda = Agenda {},
   log: DayLog = DayLog {},
+  talking: ProofOnly<List<Entry>> = proof_only([]),  // The entry for each of the board's calls.
 }
-
-pub fn play(plan: DayPlan, community: Community, network: Network) -> DayLog {
-  var day = Day { plan, community, board: Switchboard.new(network) }
-  day.plan_calls()
-  while day.agenda.next() is some(event) {
-    match event.action {
-      // allow(slow-guard): at most 150 calls are in progress.
-      :hang_up(caller) => day.board.hang_up(caller)
-      :hear(listener, teller) => day.hear(event.minute, listener, teller)
-      :ring(wish) => day.ring(event.minute, wish)
+  claim audit.passes(@log.entries, @board.network)
+  claim every entry in @log.entries { entry.minute <= @agenda.now }
+  claim @talking.size == @board.calls.size
+    and every at, entry in @talking { began(entry, @board.calls[at]) }
+  // Each call has one hang-up waiting, at the minute that its entry gives, and there are no others.
+  claim @agenda.has_hang_ups_for(@talking)
+  // The log's other calls are over.
+  claim every minute: Int {
+    if minute >= @agenda.now {
+      calls_going_on(@talking, minute) == calls_going_on(@log.entries, minute)
     }
   }
 
+spec fn Agenda.has_hang_ups_for(self, talking: [Entry]) -> Bool {
+  every caller: Person {
+    every end: Int {
+      @hang_ups(caller, end) == talking.count(entry => ends_at(entry, caller, end))
+    }
+  }
+}
+
+spec fn began(entry: Entry, call: Call) -> Bool {
+  entry.caller == call.caller
+    and entry.callee == call.callee
+    and entry.attempt.outcome is :connected(route)
+    and route == call.route
+    and entry.sequel is :talks_until(_)
+}
+
+spec fn ends_at(entry: Entry, caller: Person, minute: Int) -> Bool {
+  entry.caller == caller and entry.sequel is :talks_until(end) and end == minute
+}
+
+pub fn play(plan: DayPlan, community: Community, network: Network) -> DayLog {
+  // Every call holds its route from the minute that it begins until the minute that it ends.
+  claim audit.passes(result.entries, network)
+
+  var day = Day { plan, community, board: Switchboard.new(network) }
+  day.plan_calls()
+  day.run()
   day.log
+}
+
+fn Day.run(edit self) {
+  // The day ends with every circuit and every operator free.
+  claim every link: Link { @board.circuits_in_use(link) == 0 }
+  claim every village: Village { @board.calls_minded(village) == 0 }
+  claim identical(@board.network, old @board.network)
+
+  while @step() {}
+}
+
+// Returns false if there's nothing left to happen.
+fn Day.step(edit self) -> Bool {
+  claim result or @board.calls.is_empty()
+  claim identical(@board.network, old @board.network)
+
+  event = @agenda.next() else {
+    proof nobody_talks(old @agenda, @talking)
+    return false
+  }
+
+  match event.action {
+    :hang_up(caller) => {
+      prove (old @agenda).hang_ups(caller, event.minute) > 0
+      spec at = position(@talking, caller, event.minute)
+      prove 0 <= at < @talking.size and ends_at(@talking[at], caller, event.minute)
+
+      // allow(slow-guard): at most 150 calls are in progress.
+      @board.hang_up(caller)
+      prove @board.calls == (old @board.calls).without(at)
+      proof ended_call_is_over(@talking, at, caller, event.minute)
+      @talking = proof_only(@talking.without(at))
+    }
+    :hear(listener, teller) => @hear(event.minute, listener, teller)
+    :ring(wish) => {
+      proof all_go_on(@agenda, @talking, @board.calls)
+      @ring(event.minute, wish)
+    }
+  }
+
+  true
 }
 
 fn Day.plan_calls(edit self) {
@@ -203,7 +275,7 @@ fn Day.consider(
 }
 
 fn Day.ring(edit self, minute: Int, take wish: Wish) {
-  proved require minute == @agenda.now
+  proved require minute == @agenda.now and @board.calls == calls_going_on(@log.entries, minute)
 
   // Someone who is on another call finishes that first, which doesn't count as a try.
   if @board.is_talking(wish.caller) { return @agenda.schedule(minute + 1, :ring(wish)) }
@@ -215,6 +287,7 @@ fn Day.ring(edit self, minute: Int, take wish: Wish) {
   @log.entries.push(Entry { minute, caller, callee, purpose, try_number: tries, attempt, sequel })
   match sequel {
     :talks_until(end) => {
+      @talking = proof_only(@talking + [@log.entries[@log.entries.size - 1]])
       @agenda.schedule(end, :hang_up(caller))
       if purpose is :news { @agenda.schedule(end, :hear(callee, caller)) }
     }

@@ -45,26 +45,26 @@ spec fn calls_through(calls: [Call], village: Village) -> Int {
   calls.count(call => call.route.stops.has(village))
 }
 
-spec fn Switchboard.is_clear(self, route: Route) -> Bool {
-  (every link in route.links { calls_over(@calls, link) < @network.circuits(link) })
-    and every stop in route.stops { calls_through(@calls, stop) < @network.call_limit(stop) }
+spec fn is_clear(network: Network, calls: [Call], route: Route) -> Bool {
+  (every link in route.links { calls_over(calls, link) < network.circuits(link) })
+    and every stop in route.stops { calls_through(calls, stop) < network.call_limit(stop) }
 }
 
-spec fn Switchboard.is_in_the_way(self, obstacle: Obstacle, route: Route) -> Bool {
+spec fn is_in_the_way(network: Network, calls: [Call], obstacle: Obstacle, route: Route) -> Bool {
   match obstacle {
-    :no_wire(link) => route.links.has(link) and @network.circuits(link) == 0
+    :no_wire(link) => route.links.has(link) and network.circuits(link) == 0
     :operators_busy(stop) =>
-      route.stops.has(stop) and calls_through(@calls, stop) == @network.call_limit(stop)
+      route.stops.has(stop) and calls_through(calls, stop) == network.call_limit(stop)
     :circuits_busy(link) => route.links.has(link)
-      and calls_over(@calls, link) == @network.circuits(link)
-      and @network.circuits(link) > 0
+      and calls_over(calls, link) == network.circuits(link)
+      and network.circuits(link) > 0
   }
 }
 
 // Of several things in the way, a missing wire is named first, then operators, then circuits.
-spec fn Switchboard.is_named_first(self, obstacle: Obstacle, route: Route) -> Bool {
-  is_wired = every link in route.links { @network.circuits(link) > 0 }
-  is_minded = every stop in route.stops { calls_through(@calls, stop) < @network.call_limit(stop) }
+spec fn is_named_first(network: Network, calls: [Call], obstacle: Obstacle, route: Route) -> Bool {
+  is_wired = every link in route.links { network.circuits(link) > 0 }
+  is_minded = every stop in route.stops { calls_through(calls, stop) < network.call_limit(stop) }
   match obstacle {
     :no_wire(_) => true
     :operators_busy(_) => is_wired
@@ -73,6 +73,8 @@ spec fn Switchboard.is_named_first(self, obstacle: Obstacle, route: Route) -> Bo
 }
 
 pub fn Switchboard.new(take network: Network) -> Switchboard {
+  claim result.calls.is_empty() and identical(result.network, old network)
+
   Switchboard {
     network,
     calls: [],
@@ -89,8 +91,13 @@ pub fn Switchboard.is_talking(self, person: Person) -> Bool {
 }
 
 fn Switchboard.obstacle(self, route: Route) -> Obstacle? {
-  claim if result is some(found) { @is_in_the_way(found, route) } else { @is_clear(route) }
-  claim if result is some(found) { @is_named_first(found, route) }
+  claim if result is some(found) {
+    is_in_the_way(@network, @calls, found, route)
+  } else {
+    is_clear(@network, @calls, route)
+  }
+
+  claim if result is some(found) { is_named_first(@network, @calls, found, route) }
 
   // A missing wire is named first, since no amount of waiting would mend it.
   if @network.missing_wire(route) is some(link) { return :no_wire(link) }
@@ -107,23 +114,43 @@ fn Switchboard.obstacle(self, route: Route) -> Obstacle? {
 
 // Whether the attempt went down the list in order, passed over only routes that were really
 // blocked, and stopped at the first clear one.
-spec fn Switchboard.follows_list(self, attempt: Attempt, routes: [Route]) -> Bool {
+spec fn follows_list(network: Network, calls: [Call], attempt: Attempt, routes: [Route]) -> Bool {
   tried = attempt.blocked.size
   tried <= routes.size
     and (every at, blocked in attempt.blocked {
       blocked.route == routes[at]
-        and @is_in_the_way(blocked.obstacle, blocked.route)
-        and @is_named_first(blocked.obstacle, blocked.route)
+        and is_in_the_way(network, calls, blocked.obstacle, blocked.route)
+        and is_named_first(network, calls, blocked.obstacle, blocked.route)
     })
     and match attempt.outcome {
       :connected(route) | :engaged(route) =>
-        tried < routes.size and route == routes[tried] and @is_clear(route)
+        tried < routes.size and route == routes[tried] and is_clear(network, calls, route)
       :lost => tried == routes.size
     }
 }
 
+// Whether this is what comes of a call that's placed while `calls` are going on.
+pub spec fn was_fairly_tried(
+  network: Network,
+  calls: [Call],
+  caller: Person,
+  callee: Person,
+  attempt: Attempt,
+) -> Bool {
+  caller.village() returns _
+    and callee.village() returns _
+    and network.routes(caller.village(), callee.village()) returns _
+    and follows_list(network, calls, attempt, network.routes(caller.village(), callee.village()))
+    and not calls.any(call => call.involves(caller))
+    and match attempt.outcome {
+      :connected(_) => not calls.any(call => call.involves(callee))
+      :engaged(_) => calls.any(call => call.involves(callee))
+      :lost => true
+    }
+}
+
 fn Switchboard.try_routes(self, routes: [Route], callee: Person) -> Attempt {
-  claim @follows_list(result, routes)
+  claim follows_list(@network, @calls, result, routes)
   claim if result.outcome is not :lost { (result.outcome is :engaged(_)) == @is_talking(callee) }
 
   var blocked = List<BlockedRoute>()
@@ -141,7 +168,7 @@ fn Switchboard.try_routes(self, routes: [Route], callee: Person) -> Attempt {
 
 pub fn Switchboard.place(edit self, caller: Person, callee: Person) -> Attempt {
   require caller != callee, not @is_talking(caller)
-  claim (old self).follows_list(result, (old @network).routes(caller.village(), callee.village()))
+  claim was_fairly_tried(old @network, old @calls, caller, callee, result)
 
   // A failed call always has something to blame, and only a connected one holds anything.
   claim match result.outcome {
