@@ -243,6 +243,7 @@ fn Day.plan_calls(edit self) {
 // they may ring any friend but the one who told them.
 fn Day.hear(edit self, minute: Int, listener: Person, teller: Person?) {
   proved require minute == @agenda.now
+  claim before Day.consider(callee: friend) { teller != friend }
 
   if @log.heard_news.has(listener) { return }
   @log.heard_news.add(listener)
@@ -300,6 +301,12 @@ fn Day.ring(edit self, minute: Int, take wish: Wish) {
 }
 
 fn Wish.sequel(self, minute: Int, attempt: Attempt) -> Sequel {
+  // Every exchange but the two at the ends makes the call longer.
+  claim if attempt.outcome is :connected(route) {
+    result is :talks_until(end)
+      and end - minute == @minutes + max(route.stops.size - 2, 0) * minutes_per_extra_exchange
+  }
+
   if attempt.outcome is :connected(route) {
     return :talks_until(minute + @minutes + route.via().size * minutes_per_extra_exchange)
   }

@@ -72,9 +72,14 @@ test "a whole day passes the audit, on any network" (
     network.set_detours(detour.from(), detour.to(), listed)
   }
 
-  log = play(DayPlan { seed, market: :coldwell, news: scandal }, community_of(seed, 5), network)
+  community = community_of(seed, 5)
+  log = play(DayPlan { seed, market: :coldwell, news: scandal }, community, network)
   expect log.entries.size > 0 and log.entries.map(entry => entry.minute).is_sorted()
   audit(log, network)
+  for entry in log.entries {
+    expect community.friendships.of(entry.caller).has(entry.callee)
+    expect community.subscribers.has(entry.caller) and community.subscribers.has(entry.callee)
+  }
 }
 
 test "frustrated people try again, until they get through or give up" {
@@ -88,6 +93,68 @@ test "frustrated people try again, until they get through or give up" {
       if at > 0 { expect entry.minute >= tries[at - 1].minute + 2 }
     }
   }
+}
+
+const busy_day = DayPlan { seed: 5, market: :ashby, news: scandal }
+
+test "each kind of call has its own length, and its own limit on tries" {
+  (purpose, shortest, longest, most_tries) =
+    each((Purpose.chat, 3, 9, 3), (Purpose.trade, 4, 10, 4), (Purpose.news, 5, 12, 6))
+  entries = play(busy_day, community_of(5, 1), mesh(2, 2)).entries.filter(e => e.purpose == purpose)
+  lengths = entries.filter_map(length)
+  expect lengths.min() == shortest and lengths.max() == longest
+  last_tries = entries.filter(entry => entry.sequel is :gives_up).map(entry => entry.try_number)
+  expect last_tries.min() == 2 and last_tries.max() == most_tries
+}
+
+fn length(entry: Entry) -> Int? {
+  if entry.sequel is :talks_until(end) { end - entry.minute } else { none }
+}
+
+test "someone who fails tries again in two to eight minutes" {
+  // Nobody is ever on a call here, so nobody has to wait.
+  log = play(busy_day, community_of(5, 2), mesh(0, 0))
+  var pauses = Set<Int>()
+  for _, tries in log.entries.group_by(entry => (entry.caller, entry.callee, entry.purpose)) {
+    for at in 1..tries.size { pauses.add(tries[at].minute - tries[at - 1].minute) }
+  }
+
+  expect pauses.keys().sorted() == [2, 3, 4, 5, 6, 7, 8]
+}
+
+// The only wires run A-B-C-D-E-F, and calls are routed along them.
+fn chain() -> Network {
+  var network = mesh(0, 99)
+  for link in [Link.ab, :bc, :cd, :de, :ef] { network.set_circuits(link, 99) }
+  for last in 2..6 {
+    for first in 0..last - 1 {
+      stops = Village.all[first..last + 1]
+      for way in [copy stops, stops.reversed()] {
+        detour = Route.through(way) else panic("a chain has no loop")
+        network.set_detours(detour.from(), detour.to(), [detour])
+      }
+    }
+  }
+
+  network
+}
+
+fn lengths_on(network: Network) -> Map<(Person, Person), Int> {
+  log = play(DayPlan { seed: 6 }, community_of(6, 2), network)
+  Map.of_pairs(log.entries.filter_map(entry => ((entry.caller, entry.callee), try length(entry))))
+}
+
+test "each exchange in the middle makes the same call three minutes longer" {
+  direct = lengths_on(mesh(99, 99))
+  var extras = Set<Int>()
+  for (caller, callee), minutes in lengths_on(chain()) {
+    plain = direct.get((caller, callee)) else continue  // The callee was engaged at every try.
+    links = (Int(caller.village()) - Int(callee.village())).abs()
+    expect minutes - plain == [0, 0, 3, 6, 9, 12][links]
+    extras.add(minutes - plain)
+  }
+
+  expect extras.size == 5
 }
 
 fn wanted_calls(network: Network) -> Set<(Person, Person)> {
@@ -126,6 +193,22 @@ test "news is only passed on by those who have heard it, and once to each friend
   }
 
   expect log.heard_news == Set.of(heard_at.keys()) and log.heard_news.size > 100
+}
+
+test "those who are eager ring every friend on the line, except the one who first told them" {
+  community = community_of(2, 2)
+  plan = DayPlan { seed: 2, news: News { ..scandal, eagerness: 1.0 } }
+  log = play(plan, community, each(mesh(1, 2), mesh(9, 9)))
+  calls = log.entries.filter(entry => entry.purpose is :news)
+  expect log.heard_news.size > 100
+  for person in log.heard_news {
+    told = calls.first_where(call => call.callee == person and call.sequel is :talks_until(_))
+    teller = if residents(:foxley)[..6].has(person) { none } else { told?.caller }
+    expect Set.of(calls.filter(call => call.caller == person).map(call => call.callee)) == Set.of(
+      community.friendships.of(person)
+        .filter(friend => community.subscribers.has(friend) and teller != friend)
+    )
+  }
 }
 
 test "news can't leave a village that has no wires" {
