@@ -1,6 +1,6 @@
 // Who takes a telephone because their friends have one, and who gives theirs up.
 import random { Rng }
-import ./day { Community, DayLog }
+import ./day { Community, DayLog, Entry }
 import ./people { Person, everyone }
 import ./tally
 
@@ -24,10 +24,31 @@ pub data Changes { joined: List<Joiner>, left: List<Person>, grumblers: Int }
 
 pub fn spread(community: Community, logs: [DayLog], edit rng: Rng) -> Changes {
   claim every joiner in result.joined { joined_through_friends(joiner, community) }
+  claim every joiner in result.joined {
+    every friend in joiner.friends { was_served_well(friend, logs) }
+  }
+
+  // Founders never leave, and the others do just when they've lost too many calls.
+  claim every person in result.left {
+    community.subscribers.has(person) and not person.is_founder() and was_let_down(person, logs)
+  }
+
+  claim every person in community.subscribers {
+    if was_let_down(person, logs) and not person.is_founder() { result.left.has(person) }
+  }
 
   service = service_by_caller(logs)
   var pleased = Set<Person>(), left = List<Person>(), grumblers = 0
   for person in community.subscribers {
+    invariant every other in pleased { was_served_well(other, logs) }
+    invariant every other in left {
+      community.subscribers.has(other) and not other.is_founder() and was_let_down(other, logs)
+    }
+
+    invariant every other in community.subscribers {
+      _rest.has(other) or not was_let_down(other, logs) or other.is_founder() or left.has(other)
+    }
+
     // Someone who made no calls has nothing to complain of.
     match (service.get(person) else Service {}).mood() {
       :pleased => pleased.add(person)
@@ -38,6 +59,10 @@ pub fn spread(community: Community, logs: [DayLog], edit rng: Rng) -> Changes {
 
   var joined = List<Joiner>()
   for person in everyone() {
+    invariant every joiner in joined {
+      every friend in joiner.friends { pleased.has(friend) }
+    }
+
     if community.subscribers.has(person) { continue }
     friends = community.friends_on_the_line(person).filter(friend => pleased.has(friend))
     if is_persuaded(friends.size, edit rng) { joined.push(Joiner { person, friends }) }
@@ -54,6 +79,31 @@ spec fn joined_through_friends(joiner: Joiner, before: Community) -> Bool {
     }
 }
 
+spec fn was_served_well(person: Person, logs: [DayLog]) -> Bool {
+  calls_lost(person, logs) * 10 <= calls_made(person, logs)
+}
+
+spec fn was_let_down(person: Person, logs: [DayLog]) -> Bool {
+  calls_lost(person, logs) >= 3 and calls_lost(person, logs) * 4 >= calls_made(person, logs)
+}
+
+// A call counts once, at its last try. One that found the callee engaged wasn't lost.
+spec fn is_call_by(entry: Entry, person: Person) -> Bool {
+  entry.caller == person and entry.sequel is not :tries_again
+}
+
+spec fn is_loss_by(entry: Entry, person: Person) -> Bool {
+  is_call_by(entry, person) and entry.attempt.outcome is :lost
+}
+
+spec fn calls_made(person: Person, logs: [DayLog]) -> Int {
+  logs.sum(log => log.entries.count(entry => is_call_by(entry, person)))
+}
+
+spec fn calls_lost(person: Person, logs: [DayLog]) -> Int {
+  logs.sum(log => log.entries.count(entry => is_loss_by(entry, person)))
+}
+
 fn is_persuaded(friends: Int, edit rng: Rng) -> Bool {
   for _ in 0..friends {
     if rng.chance(persuasion) { return true }
@@ -62,10 +112,25 @@ fn is_persuaded(friends: Int, edit rng: Rng) -> Bool {
   false
 }
 
+// Whether the map counts all of these days' calls, and then those of part of another day.
+spec fn adds_up(by_caller: Map<Person, Service>, logs: [DayLog], more: [Entry]) -> Bool {
+  every person: Person {
+    service = by_caller.get(person) else Service {}
+    service.calls == calls_made(person, logs) + more.count(entry => is_call_by(entry, person))
+      and service.lost == calls_lost(person, logs) + more.count(entry => is_loss_by(entry, person))
+  }
+}
+
 fn service_by_caller(logs: [DayLog]) -> Map<Person, Service> {
+  claim adds_up(result, logs, [])
+
   var by_caller = Map<Person, Service>()
-  for log in logs {
-    for entry in log.entries {
+  for day, log in logs {
+    invariant adds_up(by_caller, logs[..day], [])
+
+    for at, entry in log.entries {
+      invariant adds_up(by_caller, logs[..day], log.entries[..at])
+
       fate = tally.fate(entry) else continue
       edit service = by_caller.get_or_insert(entry.caller, Service {})
       service.calls += 1

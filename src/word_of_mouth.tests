@@ -1,6 +1,7 @@
 import random
 import ./day { Entry }
-import ./helpers { blocked_by, community_of, lost_call }
+import ./helpers { blocked_by, community_of, connected_call, lost_call, route_of }
+import ./switchboard { Attempt }
 
 fn mood_after(calls: Int, lost: Int) -> Mood { Service { calls, lost }.mood() }
 
@@ -36,4 +37,28 @@ test "a new subscriber names all the friends who are pleased, and no others" {
     expect joiner.friends == community.friendships.of(joiner.person)
       .filter(friend => community.subscribers.has(friend) and not unlucky.has(friend))
   }
+}
+
+test "an engaged call upsets nobody, and nor does a blocked try that isn't the last" {
+  blocked = Entry { ..lost_call([blocked_by("AB", :circuits_busy(:ab))]), sequel: :tries_again }
+  engaged = Attempt { blocked: [], outcome: :engaged(route_of("AB")) }
+  last_try =
+    each(Entry { ..blocked, attempt: engaged, sequel: :gives_up }, connected_call("AB", 605, 610))
+  community = community_of(1, 4)
+  log = DayLog {
+    entries: community.subscribers.keys()
+      .flat_map(caller => [Entry { ..blocked, caller }, Entry { ..last_try, caller }]),
+  }
+
+  var rng = random.new(1), same_rng = random.new(1)
+  changes = spread(community, [log, log, log], edit rng)
+  expect changes.left.is_empty() and changes.grumblers == 0
+  expect changes == spread(community, [], edit same_rng)
+}
+
+test "each pleased friend has an 11% chance of persuading someone" {
+  (friends, per_thousand) = each((0, 0), (1, 110), (3, 295))
+  var rng = random.new(1), persuaded = 0
+  for _ in 0..100_000 { persuaded += Int(is_persuaded(friends, edit rng)) }
+  expect (persuaded - per_thousand * 100).abs() < 400  // That's about three standard deviations.
 }
