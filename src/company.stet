@@ -145,6 +145,7 @@ pub fn Company.carry_out(edit self, order: Order) {
 // `toll_calls` is how many calls between villages got through on the sample days.
 pub fn Company.close_books(edit self, subscribers: Int, toll_calls: Int) -> Accounts {
   claim @cash == old @cash + result.profit()
+  claim result.tolls == toll_calls / calls_per_toll_dollar
   claim identical(@network, old @network)
 
   accounts = Accounts {

@@ -1,12 +1,13 @@
 // A year of the company, a month at a time.
 import random { Rng }
 import ./almanac { DayKind, Forecast }
+import ./audit
 import ./company { Accounts, Company }
 import ./day { Community, DayLog }
 import ./network { Network }
 import ./people { Friendships, founders }
-import ./tally
-import ./word_of_mouth { Changes }
+import ./tally { calls_between_villages }
+import ./word_of_mouth { Changes, joined_through_friends }
 
 const months_of_debt_to_fail = 2
 
@@ -56,6 +57,25 @@ pub fn Game.forecast(self) -> Forecast {
 pub fn Game.play_month(edit self) -> MonthResult {
   require @ending() is none
 
+  // The days are played on the player's network, and replayed on it without second choices.
+  claim identical(result.network, old @company.network)
+    and identical(@company.network, old @company.network)
+  claim were_played_on(result.days, result.network)
+  claim if result.network.first_choices_only() is some(plain) {
+    result.replay is some(replay) and were_played_on(replay, plain)
+  } else {
+    result.replay is none
+  }
+
+  // Every day's calls earn tolls, and the replay's earn none.
+  claim result.accounts.tolls
+    == result.days.sum(log => calls_between_villages(log)) / company.calls_per_toll_dollar
+  claim result.cash == @company.cash == old @company.cash + result.accounts.profit()
+
+  // Those who are said to have joined or left really have, and nobody else has.
+  claim every joiner in result.changes.joined { joined_through_friends(joiner, old @community) }
+  claim result.changes.lead_from((old @community).subscribers, @community.subscribers)
+
   forecast = @months_left.remove(0)
   network = @company.network
   days = @play_days(forecast, network)
@@ -66,9 +86,7 @@ pub fn Game.play_month(edit self) -> MonthResult {
   @months_in_debt = if cash < 0 { @months_in_debt + 1 } else { 0 }
 
   changes = word_of_mouth.spread(@community, days, edit @rng)
-  edit subscribers = @community.subscribers
-  subscribers.retain(person => not changes.left.has(person))
-  for joiner in changes.joined { subscribers.add(joiner.person) }
+  changes.apply(edit @community.subscribers)
 
   MonthResult {
     forecast,
@@ -76,12 +94,18 @@ pub fn Game.play_month(edit self) -> MonthResult {
     days,
     replay,
     changes,
-    subscribers: subscribers.size,
+    subscribers: @community.subscribers.size,
     accounts,
     cash,
   }
 }
 
+spec fn were_played_on(days: [DayLog], network: Network) -> Bool {
+  days.size == DayKind.all.size and every log in days { audit.passes(log.entries, network) }
+}
+
 fn Game.play_days(self, forecast: Forecast, network: Network) -> List<DayLog> {
+  claim were_played_on(result, network)
+
   DayKind.all.map(kind => day.play(forecast.plan(kind), @community, network))
 }

@@ -1,3 +1,4 @@
+import ./command
 import ./valley { Link }
 
 fn with_hub(seed: Int) -> Game {
@@ -20,6 +21,69 @@ test "a month's result agrees with the game that it leaves" {
     expect month.cash == game.company.cash
       and month.cash == was.company.cash + month.accounts.profit()
   }
+}
+
+fn Game.order(edit self, line: Str) {
+  some(:order(order)) = command.parse(line) else panic("that's an order")
+  @company.carry_out(order)
+}
+
+// A hub at Coldwell, with a few wires beside it that the hub backs up.
+fn with_second_choices(seed: Int) -> Game {
+  var game = with_hub(seed)
+  for line in ["wire a b", "wire b d", "wire d e", "wire e f", "route all all via c"] {
+    game.order(line)
+  }
+
+  game
+}
+
+test "the replay is the month that a player with no second choices would have had" {
+  seed = each(1..=3)
+  var game = with_second_choices(seed), rival = with_second_choices(seed)
+  for ends in ["a b", "b a", "b d", "d b", "d e", "e d", "e f", "f e"] {
+    rival.order("route {ends} none")
+  }
+
+  month = game.play_month()
+  rival_month = rival.play_month()
+  expect month.replay == rival_month.days and rival_month.replay is none
+
+  // A day goes differently just when one of the wires beside the hub is found busy.
+  expect month.days != rival_month.days
+  for kind in DayKind.all {
+    had_second_choice = month.day(kind).entries.any(entry => {
+      entry.attempt.blocked.first()?.route.links is some([:ab | :bd | :de | :ef])
+    })
+
+    expect (month.day(kind) != rival_month.day(kind)) == had_second_choice
+  }
+}
+
+test "tolls are earned on all three days, by the calls between villages that got through" {
+  var game = with_second_choices(each(1..=3))
+  month = game.play_month()
+  by_day = month.days.map(log => log.entries.count(entry => {
+    entry.sequel is :talks_until(_) and entry.caller.village() != entry.callee.village()
+  }))
+
+  // Each day earns at least a dollar, so leaving one out would show.
+  expect by_day.size == 3 and by_day.all(calls => calls >= 8)
+  expect month.accounts.tolls == by_day.sum() / 8
+}
+
+test "each day has the market or the news that was forecast, and no other day has" {
+  var game = with_second_choices(each(1..=3))
+  forecast = game.forecast()
+  month = game.play_month()
+  purposes =
+    month.days.map(log => Set.of(log.entries.map(entry => entry.purpose.name)).keys().sorted())
+  expect purposes == [["chat"], ["chat", "trade"], ["chat", "news"]]
+  expect month.day(:market).entries
+    .all(entry => entry.purpose is :chat or entry.callee.village() == forecast.market)
+  expect month.day(:gossip).entries.first_where(entry => entry.purpose is :news) is some(first)
+    and first.caller.village() == forecast.news.village
+    and first.minute > forecast.news.minute
 }
 
 test "a seed decides the whole game" {

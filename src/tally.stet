@@ -23,7 +23,15 @@ pub fn retries(log: DayLog) -> Int { log.entries.size - calls(log) }
 
 // The calls between villages that got through.
 pub fn toll_calls(log: DayLog) -> Int {
+  claim result == calls_between_villages(log)
+
   log.entries.count(entry => entry.attempt.outcome is :connected(route) and route.links.size > 0)
+}
+
+pub spec fn calls_between_villages(log: DayLog) -> Int {
+  log.entries.count(
+    entry => entry.attempt.outcome is :connected(route) and route.from() != route.to()
+  )
 }
 
 // A lost call is put down to what blocked the first route that's wired all the way. If none is,

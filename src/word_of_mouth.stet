@@ -22,6 +22,28 @@ pub data Joiner { person: Person, friends: List<Person> }
 // `grumblers` counts those who stay, but don't recommend the telephone.
 pub data Changes { joined: List<Joiner>, left: List<Person>, grumblers: Int }
 
+pub fn Changes.apply(self, edit subscribers: Set<Person>) {
+  claim @lead_from(old subscribers, subscribers)
+
+  subscribers.retain(person => not @left.has(person))
+  spec stayed = subscribers
+  for at, joiner in @joined {
+    invariant every person: Person {
+      subscribers.has(person)
+        == (stayed.has(person) or @joined[..at].any(other => other.person == person))
+    }
+
+    subscribers.add(joiner.person)
+  }
+}
+
+pub spec fn Changes.lead_from(self, before: Set<Person>, after: Set<Person>) -> Bool {
+  every person: Person {
+    has_stayed = before.has(person) and not @left.has(person)
+    after.has(person) == (has_stayed or @joined.any(joiner => joiner.person == person))
+  }
+}
+
 pub fn spread(community: Community, logs: [DayLog], edit rng: Rng) -> Changes {
   claim every joiner in result.joined { joined_through_friends(joiner, community) }
   claim every joiner in result.joined {
@@ -71,7 +93,7 @@ pub fn spread(community: Community, logs: [DayLog], edit rng: Rng) -> Changes {
   Changes { joined, left, grumblers }
 }
 
-spec fn joined_through_friends(joiner: Joiner, before: Community) -> Bool {
+pub spec fn joined_through_friends(joiner: Joiner, before: Community) -> Bool {
   not before.subscribers.has(joiner.person)
     and joiner.friends.size > 0
     and every friend in joiner.friends {
