@@ -81,6 +81,12 @@ pub fn Network.wired_routes(self, from: Village, to: Village) -> List<Route> {
 // The same network, with each exchange keeping to the first of its routes that's wired. Returns
 // none if no exchange has a second one.
 pub fn Network.first_choices_only(self) -> Network? {
+  // The replay is fair: it has the same wires and the same operators.
+  claim if result is some(plain) {
+    plain.circuits_by_link == @circuits_by_link
+      and plain.operators_by_village == @operators_by_village
+  }
+
   var plain = copy self, has_changed = false
   for (from, to), _ in @detours {
     [first, _, ..] = @wired_routes(from, to) else continue

@@ -34,3 +34,34 @@ test "first choices keep a detour only where there's no direct wire" {
   expect plain.detours_for(:ashby, :dunmere) == [route_of("ACD")]
   expect plain.detours_for(:ashby, :bramley).is_empty()
 }
+
+fn can_carry(network: Network, route: Route) -> Bool {
+  route.links.all(link => network.circuits(link) > 0)
+}
+
+test "first choices leave every call just its first wired route, on any network" (
+  is_wired: [Bool; 15],
+  detours: List<List<Village>>,
+  has_every_detour: Bool,
+) {
+  var network = if has_every_detour { with_every_detour(mesh(0, 2)) } else { mesh(0, 2) }
+  for link in Link.all { network.set_circuits(link, Int(is_wired[Int(link)])) }
+  for stops in detours {
+    detour = Route.through(Set.of(stops).keys()) else continue
+    listed = [detour] + network.detours_for(detour.from(), detour.to())
+    network.set_detours(detour.from(), detour.to(), listed)
+  }
+
+  plain = network.first_choices_only()
+  var has_second_choice = false
+  for from in Village.all {
+    for to in Village.all {
+      wired = network.routes(from, to).filter(route => can_carry(network, route))
+      kept = (plain else network).routes(from, to).filter(route => can_carry(network, route))
+      expect kept == wired.first_items(1)
+      if wired.size > 1 { has_second_choice = true }
+    }
+  }
+
+  expect (plain is not none) == has_second_choice
+}
