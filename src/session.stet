@@ -1,6 +1,6 @@
 // The conversation with the player: a line comes in, and whole lines go out.
 import ./command { Command }
-import ./company { Company, Order }
+import ./company { Company, Order, is_carried_out }
 import ./daybook
 import ./desk
 import ./game { Ending, Game, MonthResult }
@@ -59,6 +59,12 @@ fn Session.obey(edit self, request: Command) -> Text {
 }
 
 fn Session.give_order(edit self, order: Order) -> Text {
+  // An order changes nothing at all, or else it's carried out, paid for and can be taken back.
+  claim identical(self, old self)
+    or (is_carried_out(order, old @game.company.network, @game.company.network)
+      and @game.company.cash == old @game.company.cash - (old @game.company).price(order)
+      and identical(@before_orders, old @before_orders + [old @game.company]))
+
   if @game.ending() is not none { return game_over }
   before = @game.company
   edit firm = @game.company
@@ -75,12 +81,21 @@ fn Session.give_order(edit self, order: Order) -> Text {
 }
 
 fn Session.undo(edit self) -> Text {
+  claim if (old @before_orders).is_empty() {
+    identical(self, old self)
+  } else {
+    identical(old @before_orders, @before_orders + [@game.company])
+  }
+
   before = @before_orders.pop() else return "There's no order this month to take back.\n"
   @game.company = before
   "The order is taken back. The company has {dollars(@game.company.cash)}.\n"
 }
 
 fn Session.run_month(edit self) -> Text {
+  // Nothing that has been used for a month can be taken back for a refund.
+  claim identical(self, old self) or @before_orders.is_empty()
+
   if @game.ending() is not none { return game_over }
   month = @game.play_month()
   @last_month = month

@@ -1,6 +1,6 @@
 import ./helpers { route_of }
 import ./route { Route }
-import ./valley { Village }
+import ./valley { Link, Village }
 
 test "an order is confirmed with its cost" {
   var session = Session.new(1)
@@ -27,7 +27,7 @@ test "a line that's refused is explained, and changes nothing" {
     "route a b via c, c",
   )
   expect session.answer(line).ends_with("\n")
-  expect session.game.company == Game.new(1).company
+  expect session.game.company == Game.new(1).company and session.before_orders.is_empty()
 }
 
 test "undo takes back orders one at a time, but not once the month has been played" {
@@ -89,6 +89,79 @@ test "any play is answered in whole lines that fit a terminal" (seed: Int, moves
   for line in lines + ["run"] {
     reply = session.answer(line)
     expect reply.ends_with("\n") and reply.lines().filter(row => row.size > 80) == []
+  }
+}
+
+type Few = Int where 1 <= it <= 3
+
+type Step =
+  | wire(Link, Few)
+  | cut(Link, Few)
+  | hire(Village, Few)
+  | dismiss(Village, Few)
+  | undo
+  | run
+
+type Steps = List<Step> where it.size <= 30
+
+// The company as the player might keep it on paper, from the prices in the help.
+data Ledger { cash: Int = 900, circuits: [Int; 15] = [0; 15], operators: [Int; 6] = [1; 6] }
+
+// Returns none if the step isn't an order that can be carried out.
+fn Ledger.after(self, step: Step) -> Ledger? {
+  var next = copy self
+  match step {
+    :wire(link, count) => {
+      next.cash -= link.miles * (15 * count + if @circuits[Int(link)] == 0 { 5 } else { 0 })
+      next.circuits[Int(link)] += count
+    }
+    :cut(link, count) => next.circuits[Int(link)] -= count
+    :hire(village, count) => {
+      next.cash -= 20 * count
+      next.operators[Int(village)] += count
+    }
+    :dismiss(village, count) => next.operators[Int(village)] -= count
+    :undo | :run => return none
+  }
+
+  is_possible = next.circuits.all(count => count >= 0) and next.operators.all(count => count >= 0)
+  if is_possible and (next.cash >= 0 or next.cash == @cash) { next } else { none }
+}
+
+fn Step.line(self) -> Text {
+  match self {
+    :wire(link, count) => "wire {link.one.title} {link.other.initial} {count}"
+    :cut(link, count) => "cut {link.other.title} {link.one.initial} {count}"
+    :hire(village, count) => "hire {village.initial} {count}"
+    :dismiss(village, count) => "dismiss {village.title} {count}"
+    :undo => "undo"
+    :run => "run"
+  }
+}
+
+test "orders, undo and the accounts agree with a ledger kept on paper" (steps: Steps) {
+  set_time_limit(120s)
+  var session = Session.new(1), ledger = Ledger {}, this_month = List<Ledger>()
+  for step in steps {
+    subscribers = session.game.community.subscribers.size
+    is_over = session.game.ending() is not none
+    _ = session.answer(step.line())
+    if step is :run and not is_over {
+      tolls = session.last_month?.accounts.tolls else panic("a month has been played")
+      upkeep = Link.all.sum(link => ledger.circuits[Int(link)] * link.miles)
+      ledger.cash += 2 * subscribers + tolls - 10 * ledger.operators.sum() - upkeep
+      this_month.clear()
+    } else if step is :undo {
+      ledger = this_month.pop() else ledger
+    } else if not is_over and ledger.after(step) is some(next) {
+      this_month.push(ledger)
+      ledger = next
+    }
+
+    firm = session.game.company
+    expect firm.cash == ledger.cash
+    expect Link.all.map(link => firm.network.circuits(link)) == ledger.circuits
+    expect Village.all.map(village => firm.network.operators(village)) == ledger.operators
   }
 }
 
