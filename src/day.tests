@@ -179,8 +179,20 @@ test "a market draws calls to its village all morning" {
   expect trade.all(entry => entry.callee.village() == :dunmere and entry.minute < 13 * 60)
 }
 
+test "chats begin from 08:00 to 19:00, market calls by noon, and news within 40 minutes" {
+  // Nobody gets through here, so nobody waits, and only the founders have the news.
+  (purpose, from, until) =
+    each((Purpose.chat, 480, 1140), (Purpose.trade, 480, 720), (Purpose.news, 841, 880))
+  minutes = play(busy_day, community_of(5, 1), mesh(0, 0)).entries
+    .filter(entry => entry.purpose == purpose and entry.try_number == 1)
+    .map(entry => entry.minute)
+  expect minutes.size > 30 and minutes.all(minute => from <= minute < until)
+}
+
 test "news is only passed on by those who have heard it, and once to each friend" {
-  log = play(DayPlan { seed: 2, news: scandal }, community_of(2, 2), mesh(1, 2))
+  // Calls about a market don't carry it.
+  plan = DayPlan { seed: 2, market: each(none, Village.ashby), news: scandal }
+  log = play(plan, community_of(2, 2), mesh(1, 2))
   var heard_at = Map<Person, Int>(), rung = Set<(Person, Person)>()
   for witness in residents(:foxley)[..6] { heard_at[witness] = 14 * 60 }
   for entry in log.entries.filter(entry => entry.purpose is :news) {
@@ -209,6 +221,15 @@ test "those who are eager ring every friend on the line, except the one who firs
         .filter(friend => community.subscribers.has(friend) and teller != friend)
     )
   }
+}
+
+test "eagerness is the share of their friends that people ring with the news" {
+  community = community_of(2, 1)
+  (eagerness, percent) = each((0.35, 35), (0.6, 60), (0.9, 90))
+  log = play(DayPlan { seed: 2, news: News { ..scandal, eagerness } }, community, mesh(9, 9))
+  rung = log.entries.count(entry => entry.purpose is :news and entry.try_number == 1)
+  untold = log.heard_news.keys().sum(person => community.friendships.of(person).size - 1)
+  expect (100 * rung / untold - percent).abs() <= 3
 }
 
 test "news can't leave a village that has no wires" {

@@ -7,7 +7,7 @@ import ./day { Community, DayLog }
 import ./network { Network }
 import ./people { Friendships, founders }
 import ./tally { calls_between_villages }
-import ./word_of_mouth { Changes, joined_through_friends }
+import ./word_of_mouth { Changes, joined_through_friends, was_let_down, was_served_well }
 
 const months_of_debt_to_fail = 2
 
@@ -75,6 +75,16 @@ pub fn Game.play_month(edit self) -> MonthResult {
   // Those who are said to have joined or left really have, and nobody else has.
   claim every joiner in result.changes.joined { joined_through_friends(joiner, old @community) }
   claim result.changes.lead_from((old @community).subscribers, @community.subscribers)
+
+  // People judge the company by the days that they had, and not by the replay.
+  claim every joiner in result.changes.joined {
+    every friend in joiner.friends { was_served_well(friend, result.days) }
+  }
+
+  claim every person in (old @community).subscribers {
+    result.changes.left.has(person)
+      == (was_let_down(person, result.days) and not person.is_founder())
+  }
 
   forecast = @months_left.remove(0)
   network = @company.network

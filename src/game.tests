@@ -86,6 +86,22 @@ test "each day has the market or the news that was forecast, and no other day ha
     and first.minute > forecast.news.minute
 }
 
+test "people judge the company by the days that they had, and not by the replay" {
+  var game = with_second_choices(each(1..=3))
+  for _ in 0..3 {
+    var was = copy game
+    month = game.play_month()
+    expect month.changes == word_of_mouth.spread(was.community, month.days, edit was.rng)
+  }
+}
+
+test "the founders subscribe from the start, and stay through a year with no service" {
+  var game = Game.new(1)
+  expect game.community.subscribers == Set.of(founders())
+  while game.ending() is none { _ = game.play_month() }
+  expect game.community.subscribers.has_all(Set.of(founders()))
+}
+
 test "a seed decides the whole game" {
   var first = with_hub(5), again = with_hub(5), other = with_hub(6)
   month = first.play_month()
@@ -120,4 +136,23 @@ test "a debt that's cleared is forgotten" {
   expect game.play_month().cash < 0
   game.company.carry_out(:dismiss(:ashby, 3))
   expect game.play_month().cash >= 0 and game.months_in_debt == 0
+}
+
+test "a month that closes with nothing isn't in debt" {
+  var game = Game.new(1)
+  game.months_in_debt = 1
+
+  // The founders' rent is $72 and the wages are $60, so this debt is just cleared.
+  game.company.carry_out(:hire(:ashby, 45))
+  game.company.carry_out(:dismiss(:ashby, 45))
+  _ = game.company.close_books(subscribers: 24, toll_calls: 0)
+  expect game.company.cash == -12
+  expect game.play_month().cash == 0 and game.ending() is none
+}
+
+test "a second month in debt is bankruptcy even in December" {
+  var game = overstaffed()
+  game.months_left = game.months_left[10..]
+  expect game.play_month().cash < 0
+  expect game.play_month().forecast.month == :december and game.ending() == :bankrupt
 }

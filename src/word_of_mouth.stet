@@ -101,11 +101,11 @@ pub spec fn joined_through_friends(joiner: Joiner, before: Community) -> Bool {
     }
 }
 
-spec fn was_served_well(person: Person, logs: [DayLog]) -> Bool {
+pub spec fn was_served_well(person: Person, logs: [DayLog]) -> Bool {
   calls_lost(person, logs) * 10 <= calls_made(person, logs)
 }
 
-spec fn was_let_down(person: Person, logs: [DayLog]) -> Bool {
+pub spec fn was_let_down(person: Person, logs: [DayLog]) -> Bool {
   calls_lost(person, logs) >= 3 and calls_lost(person, logs) * 4 >= calls_made(person, logs)
 }
 
