@@ -1,6 +1,8 @@
 import ./company { Accounts }
+import ./day { Entry }
 import ./game { Game }
-import ./helpers { blocked_by, connected_call, lost_call }
+import ./helpers { blocked_by, connected_call, lost_call, mesh, route_of }
+import ./switchboard { Attempt }
 import ./word_of_mouth { Changes, Joiner }
 
 fn small_month() -> MonthResult {
@@ -82,6 +84,32 @@ test "each day is set beside its replay without second choices" {
     "Market day 0 of 1 1 of 1 detours helped",
     "Gossip day 2 of 2 3 of 12 little to choose",
   ]
+}
+
+test "a tie in the number of lost calls, or in their share, favors neither routing" {
+  (one, other) = each((day_with(2, 2), day_with(2, 6)), (day_with(2, 2), day_with(1, 1)))
+  expect judgment(one, other) == "little to choose" and judgment(other, one) == "little to choose"
+}
+
+test "a month that was replayed says so in its report" {
+  month = MonthResult { ..small_month(), replay: List.filled(3, day_with(0, 1)) }
+  expect page(month).count("detours made it worse") == 2
+}
+
+test "a call that took three tries is one call and two retries, and is engaged if its last try was" {
+  first = Entry { ..lost_call([blocked_by("AB", :circuits_busy(:ab))]), sequel: :tries_again }
+  attempt = Attempt { blocked: [], outcome: :engaged(route_of("AB")) }
+  last = Entry { ..first, try_number: 3, attempt, sequel: :gives_up }
+  log = DayLog { entries: [first, Entry { ..first, try_number: 2 }, last] }
+  month = MonthResult { ..small_month(), days: [log, DayLog {}, DayLog {}] }
+  expect calls(month).lines()[1].words().list().join(" ") == "Quiet day 1 0 0 1 0 2"
+}
+
+test "an operator is only called spare if the others could have minded the peak" {
+  (peak, is_spare) = each((5, true), (6, false))
+  usage = Usage.of([DayLog { entries: List.filled(peak, connected_call("A", 600, 601)) }])
+  expect exchanges(mesh(0, 2), usage, []).lines()[1].ends_with("1 operator never needed")
+    == is_spare
 }
 
 expect worst_loss([]) == "Not one call was lost.\n"
