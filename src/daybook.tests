@@ -1,4 +1,5 @@
-import ./helpers { blocked_by, connected_call, lost_call, route_of }
+import ./game { Game }
+import ./helpers { blocked_by, connected_call, lost_call, mesh, route_of }
 import ./switchboard { Attempt }
 
 test "a lost call names what blocked each route, in the order that they were tried" {
@@ -26,6 +27,15 @@ test "a call that finds the callee engaged says so" {
 
 expect tell(connected_call("ACD", 600, 609)).ends_with("A-C-D: connected until 10:09\n")
 
+test "a call that got through by a detour still names what blocked the routes before it" {
+  direct = blocked_by("AD", :circuits_busy(:ad))
+  attempt = Attempt { blocked: [direct], outcome: :connected(route_of("ACD")) }
+  expect tell(Entry { ..connected_call("ACD", 600, 609), attempt }).lines()[1..]
+    == ["        A-D: Ashby-Dunmere circuits all busy", "        A-C-D: connected until 10:09"]
+}
+
+expect Filter.hour(1).passes(connected_call("AB", 25 * 60, 25 * 60 + 5))
+
 test "filters choose by fate, by either end and by hour" {
   entry = connected_call("ACD", 659, 670)
   expect [Filter.detours, :village(:ashby), :village(:dunmere), :hour(10)].all(
@@ -51,4 +61,65 @@ test "an excerpt has the first call of each kind, in the order of the day" {
   log = short_day()
   expect excerpt(log, :chat) == log.entries[..3].map(tell).join("")
   expect excerpt(log, :news) == "Nobody gets through with the news.\n"
+}
+
+// No two of its days are alike, so a screen that reads the wrong one shows it.
+fn three_days() -> MonthResult {
+  var game = Game.new(1), network = mesh(0, 1)
+  network.set_circuits(:ab, 1)
+  network.set_circuits(:cd, 1)
+  news = Entry { ..connected_call("CD", 720, 730), purpose: :news }
+  engaged = Attempt { blocked: [], outcome: :engaged(route_of("AB")) }
+  MonthResult {
+    ..game.play_month(),
+    network,
+    days: [
+      DayLog { entries: [connected_call("AB", 500, 505)] },
+      DayLog { entries: [Entry { ..connected_call("BA", 540, 548), purpose: :trade }] },
+      DayLog {
+        entries: [
+          news,
+          Entry { ..connected_call("AB", 725, 0), attempt: engaged, sequel: :gives_up },
+        ],
+        heard_news: Set.of([news.caller, news.callee]),
+      },
+    ],
+  }
+}
+
+test "the highlights tell of each day in turn" {
+  expect highlights(three_days()) == """
+    --- A quiet day ---
+    08:20 Kitty Quill (A) rings Lionel Budd (B) for a chat
+            A-B: connected until 08:25
+
+    --- Market day at Foxley ---
+    09:00 Kitty Thorne (B) rings Lionel Rudge (A) about the market
+            B-A: connected until 09:08
+
+    --- Gossip day ---
+    10:18 In Bramley: "The vicar has been seen on a bicycle!"
+    12:00 Una Crabbe (C) rings Bert Finch (D) with the news
+            C-D: connected until 12:10
+
+    Tries by the hour (= direct, ~ by detour, . engaged, x blocked):
+    12:00 =. 2
+    The news reached 2 people. At 12:00, calls filled 1 of 2 circuits.
+    For every call, type "calls quiet", "calls market" or "calls gossip".
+
+    """
+}
+
+test "the gossip is said to fill every circuit when it does" {
+  var month = three_days()
+  month.network.set_circuits(:ab, 0)
+  expect aftermath(month).contains("At 12:00, calls filled every circuit in the valley.")
+}
+
+test "the list of calls is of the day that was asked for" {
+  month = three_days()
+  expect calls(month, :market, [])
+    == tell(month.days[1].entries[0]) + "Market day in January: 1 of 1 tries shown.\n"
+  expect calls(month, :gossip, [:village(:dunmere)])
+    == tell(month.days[2].entries[0]) + "Gossip day in January: 1 of 2 tries shown.\n"
 }

@@ -20,6 +20,7 @@ test "a seed repeats a game, which stops at the end of its input" with scenarios
     result = run_command("--seed 3", input: input)
     expect result.exit_code == 0 and result.stdout.contains("=== February")
     expect run_command("--seed 3", input: input) == result
+    expect result.stdout.starts_with("THE VALLEY TELEPHONE COMPANY (seed 3)")
   })
 }
 

@@ -56,6 +56,53 @@ test "the last month's report and calls can be read once it has been played" {
   expect lost.count(each("(A)", " wire. Gives up")) == lost.count(" rings ")
 }
 
+test "the briefing gives the month's market and gossip, and the calls that have no way through" {
+  var session = Session.new(1)
+  forecast = session.game.forecast()
+  expect forecast.market == :foxley and forecast.news.village == :bramley
+  for line in ["wire a c", "wire b c", "wire d c", "wire e c", "route all all via c"] {
+    _ = session.answer(line)
+  }
+
+  expect session.briefing().lines() == [
+    "=== January: 36 subscribers, $640 ===",
+    "The market will be at Foxley, and a good rumor is brewing in Bramley.",
+    "No wire or route yet for calls from A to F, B to F, C to F, D to F, E to F, F",
+    "to A/B/C/D/E.",
+    "What are your orders?",
+  ]
+
+  _ = session.answer("hire a 32")
+  expect session.game.company.cash == 0 and not session.briefing().contains("The bank")
+}
+
+test "the routes page shows the lists as they were typed" {
+  var session = Session.new(1)
+  _ = session.answer("route a d via f e or c")
+  expect session.answer("routes").lines()[0]
+    == "Ashby to Dunmere: A-D (unwired), A-F-E-D (unwired), A-C-D (unwired)"
+}
+
+test "a month is told with its highlights, and then its report" {
+  var session = Session.new(1)
+  played = session.answer("run")
+  month = session.last_month else panic("a month has been played")
+  expect played.contains("{daybook.highlights(month)}\n{report.page(month)}")
+}
+
+test "when the year is out, the standing is given and no order is taken" {
+  var session = Session.new(1)
+  for _ in 0..11 { _ = session.answer("run") }
+  played = session.answer("run")
+  firm = copy session.game.company
+  households = session.game.community.subscribers.size
+  expect played.contains(
+    "{households} of 300 households have a telephone, and the company has ${firm.cash}."
+  )
+  expect session.answer(each("run", "hire a", "route a b via c")) == game_over
+  expect session.game.company == firm
+}
+
 test "once the game is over, nothing more can be built or played" {
   var session = Session.new(1)
   _ = session.answer("hire a 45")
@@ -227,4 +274,11 @@ test "operators get the alternatives last typed for their calls, in that order" 
       expect session.game.company.network.routes(from, to)[1..] == (model.get((from, to)) else [])
     }
   }
+}
+
+test "each verdict begins at its own number of subscribers" {
+  expect List
+      .filled_by(300, count => count + 1)
+      .filter(count => verdict(count) != verdict(count - 1))
+    == [100, 180, 240, 275]
 }
