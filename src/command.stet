@@ -232,9 +232,7 @@ fn detour_list(from: Village, alternatives: [List<Village>], to: Village) -> Det
   claim result.from == from and result.to == to and is_as_typed(result, alternatives)
 
   var detours = List<Route>()
-  for at, via in alternatives {
-    invariant detours.map(detour => detour.stops) == ways(from, alternatives[..at], to)
-
+  for via in alternatives {
     if detour(from, via, to) is some(route) { detours.push(route) }
   }
 

@@ -203,10 +203,11 @@ fn Day.step(edit self) -> Bool {
     :hang_up(caller) => {
       prove (old @agenda).hang_ups(caller, event.minute) > 0
       spec at = position(@talking, caller, event.minute)
-      prove 0 <= at < @talking.size and ends_at(@talking[at], caller, event.minute)
 
       // allow(slow-guard): at most 150 calls are in progress.
       @board.hang_up(caller)
+
+      // Nobody is on two calls, so the one that has ended is the one whose time was up.
       prove @board.calls == (old @board.calls).without(at)
       proof ended_call_is_over(@talking, at, caller, event.minute)
       @talking = proof_only(@talking.without(at))

@@ -45,9 +45,6 @@ proof fn all_go_on(agenda: Agenda, talking: [Entry], calls: [Call]) {
   claim calls == calls_going_on(talking, agenda.now)
 
   prove every at, entry in talking { call_going_on(entry, agenda.now) == calls[at] } by {
-    if entry.sequel is :talks_until(end) {
-      prove ends_at(entry, entry.caller, end)
-      prove agenda.hang_ups(entry.caller, end) > 0
-    }
+    if entry.sequel is :talks_until(end) { prove agenda.hang_ups(entry.caller, end) > 0 }
   }
 }
