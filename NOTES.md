@@ -3,7 +3,7 @@
 ## Open questions
 SPEC.md is a short brief, so these were decided without the owner.
 - **When does the game end?** After twelve months, with a verdict on how many households subscribe.
-  It ends early if two months running close in debt.
+  It ends early if two months running close in debt, and that's bankruptcy even in December.
 - **Are detours tried when there's no direct wire at all?** Yes. A missing wire counts as a busy
   one, so that a young network can work through a hub.
 - **What does an operator limit?** How many calls an exchange can carry at once, including those
@@ -27,6 +27,8 @@ SPEC.md is a short brief, so these were decided without the owner.
 - An alternative that's listed twice, or that suits none of the calls, refuses the whole command.
   One that isn't wired yet is accepted, and marked.
 - A call within one village needs an operator and no wire, and earns no toll.
+- Tolls are earned on all three sample days. The replay earns nothing, and changes nobody's mind.
+- Circuits that are released in a minute are free for the calls that begin in that minute.
 - Each exchange in the middle of a route makes the call three minutes longer.
 - If several things block a route, a missing wire is named first, then operators, then circuits.
 - A caller who fails tries again within minutes: up to three tries for a chat, four about the
@@ -35,7 +37,8 @@ SPEC.md is a short brief, so these were decided without the owner.
 - The report puts each lost call down to what blocked its first fully wired route, or else to the
   direct line's missing wire. `calls` shows what blocked each of its routes.
 - People only ring friends who subscribe. News starts with one village's founders, travels only by
-  telephone, and is passed on only the first time that it's heard.
+  telephone, and is passed on only the first time that it's heard. Nobody rings the friend who first
+  told them with it.
 - A wire's idle share is of its circuits' time from 08:00 to 19:00, or to the end of the day's last
   call if that's later. Its detour share is of the time that it was in use.
 - Detours are said to have helped, or hurt, only if the number of lost calls and their share agree.

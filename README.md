@@ -42,22 +42,52 @@ It reads and prints whole lines. `--seed N` plays the same valley again, so a ga
 | `help`, `quit` | The help also has the costs and the rules |
 
 ## What's proved
-- A connected call holds one circuit on every link of its route, and a failed one holds nothing.
-  Hanging up releases all of that call's circuits, and no others.
+Each proof is about a day, a month or a command that finishes. Indexes and arithmetic that aren't
+proved are checked at run time.
+
+**Calls**
+- A connected call holds one circuit on every link of its route, from the minute that it begins
+  until the minute that the log says it ends. A failed one holds nothing. A day ends with every
+  circuit and every operator free.
 - No wire or exchange carries more calls than it can, and nobody is on two calls at once.
 - No route visits an exchange twice, and a connected call reaches the callee's village.
 - Operators try the direct line, then their list in order, and take the first clear route.
-- For each route that they pass over, they record something that really blocked it. A call is lost
-  only if every route was blocked, and is engaged only if the callee is on a call.
-- An order is charged at its price, never starts or deepens a debt, and changes nothing if it's
-  refused. The company refuses one only for want of money, circuits or operators.
-- Whoever joins is credited to at least one friend, and those friends already had telephones.
+- For each route that they pass over, they record something that really blocked it: a missing wire
+  before operators, and operators before circuits. A call is lost only if every route was blocked,
+  and is engaged only if the callee is on a call.
+
+**Orders**
+- An accepted order is charged at its price, changes the circuits, operators or lists that it names,
+  and leaves the rest of the network alone. Nothing is built for free, and no order starts or
+  deepens a debt. The prices themselves are only tested.
+- A refused order changes nothing. The company refuses one only for want of money, circuits or
+  operators.
+- An accepted `route … via` sets the lists of just the calls that it names. Each has the
+  alternatives in the order typed, less any that would visit an exchange twice. Splitting the line
+  into words, recognizing a village's name and which lines are accepted are only tested.
+- `undo` puts the company back as it was before the latest order, and can't reach past a `run`.
+
+**Months**
+- The three days are played on the player's network. The replay is played on one with the same wires
+  and operators. That this one keeps just each first wired route is only tested.
+- Tolls come from all three days' connected calls between villages, and the cash changes by the
+  month's profit. The rent, wages and upkeep are only tested.
+- Whoever joins is credited to at least one friend. Those friends already had telephones, and lost
+  at most a tenth of their calls.
+- A subscriber leaves just when they lost a quarter of their calls, and at least three, and aren't a
+  founder. Engaged calls, and the replay's, don't count as lost.
+- Those who are listed as joining or leaving do, and nobody else does.
 
 ## What's only tested
-- That a sample day hangs up each call on time. Whole days on generated networks are checked against
-  a plain audit of their logs.
-- Reading commands into orders and lists of routes, and everything that's printed.
-- Retries, the spread of news, the prices, the accounts, who leaves, undo and the endings.
+- Who rings whom and when, retries, the spread of news, and that a day comes to an end. Whole days
+  on generated networks are also checked against a plain audit of their logs.
+- How long calls last, and that news isn't rung back to its teller. Claims cover the step that adds
+  an exchange's minutes and the step that skips the teller, but not the finished log.
+- What the claims take as given: who lives where, who is a founder, who is whose friend, and how
+  many calls an operator minds.
+- Reading the other commands, and passing each command on to the company. Generated orders are
+  checked against a ledger kept on paper, and generated `route` commands against a plain table.
+- The report's figures, and everything that's printed.
+- The forecasts, the chance of persuading a friend, and the endings.
 - The balance: detours help on a quiet day and hurt in a scandal, and following the reports pays.
-
-Indexes and arithmetic that aren't proved are checked at run time.
+  No test fixes the exact chance of a chat or a market call.
