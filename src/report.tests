@@ -112,4 +112,12 @@ test "an operator is only called spare if the others could have minded the peak"
     == is_spare
 }
 
+test "a circuit or an operator was needed if a call used it to find the callee engaged" {
+  attempt = Attempt { blocked: [], outcome: :engaged(route_of("AB")) }
+  sixth = Entry { ..connected_call("AB", 605, 0), attempt, sequel: :gives_up }
+  usage = Usage.of([DayLog { entries: List.filled(5, connected_call("AB", 600, 610)) + [sixth] }])
+  section = each(wires(mesh(6, 2), usage, []), exchanges(mesh(6, 2), usage, []))
+  expect not section.lines()[1].contains("never needed")
+}
+
 expect worst_loss([]) == "Not one call was lost.\n"
