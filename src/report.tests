@@ -1,7 +1,9 @@
 import ./company { Accounts }
-import ./day { Entry }
+import ./day { DayPlan, Entry, News }
 import ./game { Game }
-import ./helpers { blocked_by, connected_call, lost_call, mesh, route_of }
+import ./helpers {
+  blocked_by, community_of, connected_call, lost_call, mesh, route_of, with_every_detour,
+}
 import ./switchboard { Attempt }
 import ./word_of_mouth { Changes, Joiner }
 
@@ -118,6 +120,53 @@ test "a circuit or an operator was needed if a call used it to find the callee e
   usage = Usage.of([DayLog { entries: List.filled(5, connected_call("AB", 600, 610)) + [sixth] }])
   section = each(wires(mesh(6, 2), usage, []), exchanges(mesh(6, 2), usage, []))
   expect not section.lines()[1].contains("never needed")
+}
+
+// Reads the report as a player would, and gets rid of all that it says was never needed.
+fn without_spares(month: MonthResult) -> Network {
+  var network = copy month.network
+  for line in page(month).lines() {
+    words = line.words().list()
+    [count, _, "never", "needed"] = words.last_items(4) else continue
+    spare = count.to_int() else panic("the remark begins with a number")
+    if Village.named(words[0]) is some(village) {
+      network.set_operators(village, network.operators(village) - spare)
+    } else {
+      link = Link.all.first_where(link => link.title() == words[0]) else panic("it's a wire's row")
+      network.set_circuits(link, network.circuits(link) - spare)
+    }
+  }
+
+  network
+}
+
+type Several = Int where 0 <= it <= 6
+
+test "without all that was never needed, every try would have gone the same way" (
+  seed: u16,
+  circuits: [Several; 15],
+  operators: [Several; 6],
+) {
+  set_time_limit(120s)
+  var network = with_every_detour(Network.new())
+  for link in Link.all { network.set_circuits(link, circuits[Int(link)]) }
+  for village in Village.all { network.set_operators(village, operators[Int(village)]) }
+  plan = DayPlan {
+    seed,
+    market: :ashby,
+    news: News { village: :foxley, minute: 600, eagerness: 0.9 },
+  }
+
+  community = community_of(seed, 9)
+  log = day.play(plan, community, network)
+
+  leaner =
+    without_spares(MonthResult { ..small_month(), network, days: [DayLog {}, log, DayLog {}] })
+  again = day.play(plan, community, leaner)
+  expect again.entries.size == log.entries.size
+  for at, entry in log.entries {
+    expect again.entries[at].attempt.outcome == entry.attempt.outcome
+  }
 }
 
 expect worst_loss([]) == "Not one call was lost.\n"
