@@ -41,6 +41,8 @@ SPEC.md is a short brief, so these were decided without the owner.
   told them with it.
 - A wire's idle share is of its circuits' time from 08:00 to 19:00, or to the end of the day's last
   call if that's later. Its detour share is of the time that it was in use.
+- Without all that the report calls "never needed", every call would have gone the same way. That
+  can leave room for one more than the peak, since it takes a clear route to find a callee engaged.
 - Detours are said to have helped, or hurt, only if the number of lost calls and their share agree.
 - A subscriber who lost at most a tenth of the month's calls has an 11% chance of persuading each
   friend. One who lost a quarter, and at least three, leaves, and may be persuaded again later.

@@ -78,6 +78,7 @@ fn wires(network: Network, usage: Usage, losses: [Loss]) -> Text {
     circuits = network.circuits(link)
     load = usage.link(link)
     available = circuits * usage.open_minutes
+    spare = circuits - load.needed
     rows.push([
       link.title(),
       "{circuits}",
@@ -85,7 +86,7 @@ fn wires(network: Network, usage: Usage, losses: [Loss]) -> Text {
       percent(available - load.minutes, available),
       detour_share(load),
       "{lost_to(:circuits_busy(link), losses)}",
-      if load.peak < circuits { "{prose.circuits(circuits - load.peak)} never needed" } else { "" },
+      if spare > 0 { "{prose.circuits(spare)} never needed" } else { "" },
     ])
   }
 
@@ -105,7 +106,7 @@ fn exchanges(network: Network, usage: Usage, losses: [Loss]) -> Text {
   var rows: List<List<Text>> = [["Exchange", "Operators", "Peak", "Detours", "Lost"]]
   for village in Village.all {
     load = usage.exchange(village)
-    spare = network.operators(village) - load.peak.ceil_div(calls_per_operator)
+    spare = network.operators(village) - load.needed.ceil_div(calls_per_operator)
     rows.push([
       "{village.title}",
       "{network.operators(village)}",

@@ -56,12 +56,16 @@ pub fn losses(logs: [DayLog]) -> List<Loss> {
 }
 
 // `minutes` adds up the time of every call. `peak` is the most calls at once.
-pub data Load { minutes: Int = 0, detour_minutes: Int = 0, peak: Int = 0 }
+// `needed` may be one more, since it takes a clear route to find that the callee is engaged.
+pub data Load { minutes: Int = 0, detour_minutes: Int = 0, peak: Int = 0, needed: Int = 0 }
 
-fn Load.add(edit self, minutes: Int, is_detour: Bool, calls_at_once: Int) {
-  @minutes += minutes
-  if is_detour { @detour_minutes += minutes }
-  @peak = max(@peak, calls_at_once)
+// Adds a try that found room beside `others` calls.
+fn Load.add(edit self, entry: Entry, is_detour: Bool, others: Int) {
+  @needed = max(@needed, others + 1)
+  :talks_until(end) = entry.sequel else return
+  @minutes += end - entry.minute
+  if is_detour { @detour_minutes += end - entry.minute }
+  @peak = max(@peak, others + 1)
 }
 
 pub type Usage {
@@ -87,22 +91,25 @@ data Conversation { route: Route, end: Int }
 fn Usage.add_day(edit self, log: DayLog) {
   var going_on = List<Conversation>(), closing = evening
   for entry in log.entries {
-    :connected(route) = entry.attempt.outcome else continue
-    :talks_until(end) = entry.sequel else panic("a connected call has an end")
-    going_on.retain(talk => talk.end > entry.minute)
-    going_on.push(Conversation { route, end })
-    closing = max(closing, end)
+    route = match entry.attempt.outcome {
+      :connected(clear) | :engaged(clear) => clear
+      :lost => continue
+    }
 
+    going_on.retain(talk => talk.end > entry.minute)
     for link in route.links {
-      at_once = going_on.count(talk => talk.route.links.has(link))
-      @links[Int(link)].add(end - entry.minute, route.is_detour(), at_once)
+      others = going_on.count(talk => talk.route.links.has(link))
+      @links[Int(link)].add(entry, route.is_detour(), others)
     }
 
     for stop in route.stops {
-      at_once = going_on.count(talk => talk.route.stops.has(stop))
-      @exchanges[Int(stop)].add(end - entry.minute, route.via().has(stop), at_once)
+      others = going_on.count(talk => talk.route.stops.has(stop))
+      @exchanges[Int(stop)].add(entry, route.via().has(stop), others)
     }
 
+    :talks_until(end) = entry.sequel else continue  // The callee was engaged.
+    going_on.push(Conversation { route, end })
+    closing = max(closing, end)
     circuits = going_on.sum(talk => talk.route.links.size)
     if circuits > @peak_circuits {
       @peak_circuits = circuits

@@ -40,11 +40,11 @@ test "a detour counts on each of its links, and a call that has just ended count
   }
 
   usage = Usage.of([busy, DayLog {}])
-  expect usage.link(:ab) == Load { minutes: 620, detour_minutes: 20, peak: 2 }
-  expect usage.link(:bc) == Load { minutes: 20, detour_minutes: 20, peak: 1 }
+  expect usage.link(:ab) == Load { minutes: 620, detour_minutes: 20, peak: 2, needed: 2 }
+  expect usage.link(:bc) == Load { minutes: 20, detour_minutes: 20, peak: 1, needed: 1 }
   expect usage.link(:ac) == Load {}
-  expect usage.exchange(:bramley) == Load { minutes: 620, detour_minutes: 20, peak: 2 }
-  expect usage.exchange(:coldwell) == Load { minutes: 20, detour_minutes: 0, peak: 1 }
+  expect usage.exchange(:bramley) == Load { minutes: 620, detour_minutes: 20, peak: 2, needed: 2 }
+  expect usage.exchange(:coldwell) == Load { minutes: 20, detour_minutes: 0, peak: 1, needed: 1 }
   expect usage.peak_circuits == 3 and usage.peak_minute == 605
   expect usage.open_minutes == (12 + 11) * 60
 }
