@@ -76,6 +76,13 @@ test "the briefing gives the month's market and gossip, and the calls that have 
   expect session.game.company.cash == 0 and not session.briefing().contains("The bank")
 }
 
+test "the player is warned of a hub that has no operator" {
+  var session = Session.new(1)
+  for village in ["a", "b", "d", "e", "f"] { _ = session.answer("wire {village} c") }
+  for line in ["route all all via c", "dismiss c"] { _ = session.answer(line) }
+  expect session.answer(each("map", "routes")).contains("No operator at Coldwell")
+}
+
 test "the routes page shows the lists as they were typed" {
   var session = Session.new(1)
   _ = session.answer("route a d via f e or c")
