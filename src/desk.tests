@@ -1,4 +1,7 @@
-import ./helpers { mesh, route_of }
+import ./helpers { mesh, route_of, with_every_detour }
+import ./people { residents }
+import ./switchboard { Switchboard }
+import ./valley { Link }
 
 test "the routes page marks unwired routes, and calls that have no way through" {
   var network = mesh(1, 1)
@@ -10,6 +13,26 @@ test "the routes page marks unwired routes, and calls that have no way through" 
     "Ashby to Dunmere: A-D (unwired), A-F-E-D (unwired), A-C-D",
     "No wire or route yet for calls from D to A/E, E to D.",
   ]
+}
+
+test "there's a warning just when some call would be lost with the whole valley silent" (
+  unwired: List<Link>,
+  unstaffed: Village?,
+  has_every_detour: Bool,
+) {
+  var network = if has_every_detour { with_every_detour(mesh(1, 1)) } else { mesh(1, 1) }
+  for link in unwired { network.set_circuits(link, 0) }
+  if unstaffed is some(village) { network.set_operators(village, 0) }
+
+  var is_any_lost = false
+  for from in Village.all {
+    for to in Village.all {
+      var board = Switchboard.new(network)
+      if board.place(residents(from)[0], residents(to)[1]).outcome is :lost { is_any_lost = true }
+    }
+  }
+
+  expect dead_ends(network).is_empty() != is_any_lost
 }
 
 test "what the player typed can't send escapes to the terminal" {
