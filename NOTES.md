@@ -26,6 +26,8 @@ SPEC.md is a short brief, so these were decided without the owner.
   calls that begin or end on it, so `route all all via C` clears the lists to and from Coldwell.
 - An alternative that's listed twice, or that suits none of the calls, refuses the whole command.
   One that isn't wired yet is accepted, and marked.
+- An exchange's last operator can be dismissed, and then it carries no calls. The briefing and
+  `routes` warn of that, as they do of calls that have no wired route.
 - A call within one village needs an operator and no wire, and earns no toll.
 - Tolls are earned on all three sample days. The replay earns nothing, and changes nobody's mind.
 - Circuits that are released in a minute are free for the calls that begin in that minute.

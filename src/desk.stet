@@ -97,7 +97,9 @@ fn step(network: Network, route: Route) -> Text {
 }
 
 // Warns of the calls that can't get through however quiet it is. It's empty if there are none.
-pub fn dead_ends(network: Network) -> Text {
+pub fn dead_ends(network: Network) -> Text { missing_routes(network) + missing_operators(network) }
+
+fn missing_routes(network: Network) -> Text {
   gaps = Village.all.filter_map(from => {
     beyond_reach = Village.all.filter(to => network.wired_routes(from, to).is_empty())
     if beyond_reach.is_empty() { return none }
@@ -109,4 +111,10 @@ pub fn dead_ends(network: Network) -> Text {
   } else {
     wrapped("No wire or route yet for calls from {gaps.join(", ")}.")
   }
+}
+
+fn missing_operators(network: Network) -> Text {
+  unstaffed = Village.all.filter(village => network.operators(village) == 0)
+  if unstaffed.is_empty() { return "" }
+  wrapped("No operator at {titles(unstaffed, ", ")}, so no call can begin, end or pass there.")
 }
