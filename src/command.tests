@@ -33,6 +33,11 @@ test "mistakes are named" {
   expect parse("route a b via c or d or c") fails :listed_twice([:coldwell])
 }
 
+test "a stray comma is named as it was typed" {
+  expect parse("wire a, c") fails :unknown_village(",")
+  expect parse("calls gossip lost, a") fails :unknown_filter(",")
+}
+
 test "a route that visits an exchange twice is refused" {
   line = each("a b via a", "a b via c or b", "a b via c d c", "a all via a", "all all via c c")
   expect parse("route {line}") fails :visits_twice(_)
