@@ -38,6 +38,33 @@ test "a stray comma is named as it was typed" {
   expect parse("calls gossip lost, a") fails :unknown_filter(",")
 }
 
+type Piece = village(Village) | day(DayKind) | number(u8) | via | comma | other(Text)
+
+test "a mistake only ever quotes what was typed" (verb: Verb?, pieces: List<Piece>) {
+  line = "{verb?.name else ""}"
+    + pieces
+      .map(piece => match piece {
+        :village(village) => " {village.title}"
+        :day(kind) => " {kind.name}"
+        :number(number) => " {number}"
+        :via => " via"
+        :comma => ","
+        :other(text) => " {text}"
+      })
+      .join("")
+
+  _ = parse(line) catch mistake {
+    match mistake {
+      :unknown_verb(word)
+        | :unknown_village(word)
+        | :unknown_day(word)
+        | :unknown_filter(word)
+        | :bad_count(word) => expect line.lower_ascii().contains(word)
+      :usage(_) | :same_village | :visits_twice(_) | :listed_twice(_) => {}
+    }
+  }
+}
+
 test "a route that visits an exchange twice is refused" {
   line = each("a b via a", "a b via c or b", "a b via c d c", "a all via a", "all all via c c")
   expect parse("route {line}") fails :visits_twice(_)
