@@ -45,8 +45,8 @@ pub type Mistake =
 
 // Returns none for a blank line.
 pub fn parse(line: Str) -> Command? {
-  // A comma between alternatives means the same as "or".
-  plain = line.lower_ascii().replace(",", " or ")
+  // A comma is a word of its own.
+  plain = line.lower_ascii().replace(",", " , ")
   parse_words(plain.words().list())
 }
 
@@ -98,9 +98,9 @@ spec fn stands_for(word: Str, village: Village) -> Bool {
   word == "all" or village_named(word) == village
 }
 
-// The villages that are named between one "or" and the next.
+// The villages that are named between one "or" or comma and the next.
 spec fn typed_alternatives(words: [Str]) -> [[Village]] {
-  villages_in(words.split_where(word => word == "or"))
+  villages_in(words.split_where(word => word == "or" or word == ","))
 }
 
 spec fn villages_in(groups: [[Str]]) -> [[Village]] {
@@ -198,7 +198,7 @@ fn parse_alternatives(words: [Str]) -> List<List<Village>> {
   claim if succeeds { result == typed_alternatives(words) }
 
   var alternatives = List<List<Village>>()
-  groups = words.split_where(word => word == "or")
+  groups = words.split_where(word => word == "or" or word == ",")
   for at, names in groups {
     invariant alternatives == villages_in(groups[..at])
 
