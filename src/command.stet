@@ -197,7 +197,7 @@ fn parse_ends(from_word: Str, to_word: Str) -> List<(Village, Village)> {
 fn parse_alternatives(words: [Str]) -> List<List<Village>> {
   claim if succeeds { result == typed_alternatives(words) }
 
-  var alternatives = List<List<Village>>()
+  var alternatives = List<List<Village>>(), seen = Set<List<Village>>()
   groups = words.split_where(word => word == "or" or word == ",")
   for at, names in groups {
     invariant alternatives == villages_in(groups[..at])
@@ -205,7 +205,8 @@ fn parse_alternatives(words: [Str]) -> List<List<Village>> {
     if names.is_empty() { continue }  // This allows "B, C, or D".
     via = names.map(parse_village)
     prove via == names.filter_map(name => village_named(name))
-    if alternatives.has(via) { fail Mistake.listed_twice(via) }
+    if seen.has(via) { fail Mistake.listed_twice(via) }
+    seen.add(via)
     alternatives.push(via)
   }
 
