@@ -18,7 +18,12 @@ pub data Attempt { blocked: List<BlockedRoute>, outcome: Outcome }
 
 pub data Call { caller: Person, callee: Person, route: Route }
 
-fn Call.involves(self, person: Person) -> Bool { @caller == person or @callee == person }
+fn Call.involves(self, person: Person) -> Bool {
+  // The claims below rest on this: a call ties up both of its people, and nobody else.
+  claim result == [@caller, @callee].has(person)
+
+  @caller == person or @callee == person
+}
 
 pub type Switchboard {
   pub readonly network: Network,
