@@ -52,6 +52,15 @@ pub fn Company.price(self, order: Order) -> i128 {
   }
 }
 
+pub spec fn Company.can_carry_out(self, order: Order) -> Bool {
+  match order {
+    :wire(_, _) | :hire(_, _) => @price(order) <= @cash
+    :cut(link, count) => count <= @network.circuits(link)
+    :dismiss(village, count) => count <= @network.operators(village)
+    :route(_) => true
+  }
+}
+
 // Whether `after` is `before` with this order carried out, and with nothing else changed.
 pub spec fn is_carried_out(order: Order, before: Network, after: Network) -> Bool {
   (every link: Link {
@@ -109,12 +118,7 @@ pub fn Company.carry_out(edit self, order: Order) {
       }
   }
 
-  claim succeeds == match order {
-    :wire(_, _) | :hire(_, _) => (old self).price(order) <= old @cash
-    :cut(link, count) => count <= (old @network).circuits(link)
-    :dismiss(village, count) => count <= (old @network).operators(village)
-    :route(_) => true
-  }
+  claim succeeds == (old self).can_carry_out(order)
 
   // A company that's in debt can still do what's free.
   price = @price(order)

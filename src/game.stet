@@ -43,6 +43,10 @@ pub fn Game.new(seed: Int) -> Game {
   Game { company: Company.new(), community, months_left, rng }
 }
 
+pub spec fn Game.differs_only_in_company(self, other: Game) -> Bool {
+  identical(self, Game { ..other, company: @company })
+}
+
 pub fn Game.ending(self) -> Ending? {
   if @months_in_debt >= months_of_debt_to_fail { return :bankrupt }
   if @months_left.is_empty() { :year_over } else { none }

@@ -42,6 +42,14 @@ pub fn Session.answer(edit self, line: Str) -> Text {
 }
 
 fn Session.obey(edit self, request: Command) -> Text {
+  claim match request {
+    :order(order) => @follows_order(old self, order)
+    :undo => @follows_undo(old self)
+    :run => @follows_run(old self)
+    :report | :calls(_, _) | :routes | :map | :help => identical(self, old self)
+    :quit => @has_quit
+  }
+
   match request {
     :order(order) => @give_order(order)
     :undo => @undo()
@@ -58,12 +66,27 @@ fn Session.obey(edit self, request: Command) -> Text {
   }
 }
 
+// An order that's possible is carried out, paid for and can be taken back. Any other changes
+// nothing at all.
+spec fn Session.follows_order(self, before: Session, order: Order) -> Bool {
+  was = before.game.company
+  if before.game.ending() is not none or not was.can_carry_out(order) {
+    return identical(self, before)
+  }
+
+  is_carried_out(order, was.network, @game.company.network)
+    and @game.company.cash == was.cash - was.price(order)
+    and identical(@before_orders, before.before_orders + [was])
+    and @differs_only_in_orders(before)
+}
+
+spec fn Session.differs_only_in_orders(self, other: Session) -> Bool {
+  @game.differs_only_in_company(other.game)
+    and identical(self, Session { ..other, game: @game, before_orders: @before_orders })
+}
+
 fn Session.give_order(edit self, order: Order) -> Text {
-  // An order changes nothing at all, or else it's carried out, paid for and can be taken back.
-  claim identical(self, old self)
-    or (is_carried_out(order, old @game.company.network, @game.company.network)
-      and @game.company.cash == old @game.company.cash - (old @game.company).price(order)
-      and identical(@before_orders, old @before_orders + [old @game.company]))
+  claim @follows_order(old self, order)
 
   if @game.ending() is not none { return game_over }
   before = @game.company
@@ -80,21 +103,33 @@ fn Session.give_order(edit self, order: Order) -> Text {
   desk.confirmation(order, firm.network) + bill
 }
 
+spec fn Session.follows_undo(self, before: Session) -> Bool {
+  if before.before_orders.is_empty() { return identical(self, before) }
+  identical(before.before_orders, @before_orders + [@game.company])
+    and @differs_only_in_orders(before)
+}
+
 fn Session.undo(edit self) -> Text {
-  claim if (old @before_orders).is_empty() {
-    identical(self, old self)
-  } else {
-    identical(old @before_orders, @before_orders + [@game.company])
-  }
+  claim @follows_undo(old self)
 
   before = @before_orders.pop() else return "There's no order this month to take back.\n"
   @game.company = before
   "The order is taken back. The company has {dollars(@game.company.cash)}.\n"
 }
 
+// The game changes as the month's report says, and nothing that has been used for a month can be
+// taken back for a refund.
+spec fn Session.follows_run(self, before: Session) -> Bool {
+  if before.game.ending() is not none { return identical(self, before) }
+  month = @last_month else return false
+  @game.company.cash == before.game.company.cash + month.accounts.profit()
+    and identical(@game.company.network, before.game.company.network)
+    and month.changes.lead_from(before.game.community.subscribers, @game.community.subscribers)
+    and @before_orders.is_empty()
+}
+
 fn Session.run_month(edit self) -> Text {
-  // Nothing that has been used for a month can be taken back for a refund.
-  claim identical(self, old self) or @before_orders.is_empty()
+  claim @follows_run(old self)
 
   if @game.ending() is not none { return game_over }
   month = @game.play_month()
