@@ -75,7 +75,20 @@ pub fn Network.missing_wire(self, route: Route) -> Link? {
 
 // Those of `routes` that could ever carry a call.
 pub fn Network.wired_routes(self, from: Village, to: Village) -> List<Route> {
+  claim result == @wired_among([Route.direct(from, to)] + @detours_for(from, to))
+
   @routes(from, to).filter(route => @missing_wire(route) is none)
+}
+
+spec fn Network.wired_among(self, routes: [Route]) -> [Route] {
+  routes.filter(route => route.links.all(link => @circuits(link) > 0))
+}
+
+// Whether these detours, in place of the player's, would leave the call its first wired route and
+// no other.
+spec fn Network.leaves_first_choice(self, from: Village, to: Village, detours: [Route]) -> Bool {
+  direct = Route.direct(from, to)
+  @wired_among([direct] + detours) == @wired_among([direct] + @detours_for(from, to)).first_items(1)
 }
 
 // The same network, with each exchange keeping to the first of its routes that's wired. Returns
@@ -87,9 +100,31 @@ pub fn Network.first_choices_only(self) -> Network? {
       and plain.operators_by_village == @operators_by_village
   }
 
+  // Every call keeps its first wired route, and has no other.
+  claim every from: Village {
+    every to: Village {
+      @leaves_first_choice(from, to, (result else self).detours_for(from, to))
+    }
+  }
+
   var plain = copy self, has_changed = false
   for (from, to), _ in @detours {
+    invariant has_changed or identical(plain, self)
+    invariant every a: Village {
+      every b: Village {
+        if _rest.has((a, b)) {
+          plain.detours_for(a, b) == @detours_for(a, b)
+        } else {
+          @leaves_first_choice(a, b, plain.detours_for(a, b))
+        }
+      }
+    }
+
     [first, _, ..] = @wired_routes(from, to) else continue
+    prove first.runs(from, to) and first.links.all(link => @circuits(link) > 0)
+    prove if not first.is_detour() { first == Route.direct(from, to) }
+    prove if first.is_detour() { @wired_among([Route.direct(from, to)]).is_empty() }
+    prove @leaves_first_choice(from, to, if first.is_detour() { [first] } else { [] })
     plain.set_detours(from, to, if first.is_detour() { [first] } else { [] })
     has_changed = true
   }
