@@ -59,6 +59,12 @@ fn parse_words(words: [Str]) -> Command? {
       and every list in lists { is_as_typed(list, typed_alternatives(words[4..])) }
   }
 
+  claim if succeeds and words is ["route", from, to, "none"] {
+    result is some(:order(:route(lists)))
+      and are_named(lists.map(list => (list.from, list.to)), from, to)
+      and every list in lists { list.detours.is_empty() }
+  }
+
   first = try words.first()
   verb = Verb.from_name(first) else fail Mistake.unknown_verb(first)
   match (verb, words[1..]) {
