@@ -38,6 +38,8 @@ SPEC.md is a short brief, so these were decided without the owner.
 - A call's last try decides whether it counts as lost or as engaged. Engaged calls upset nobody.
 - The report puts each lost call down to what blocked its first fully wired route, or else to the
   direct line's missing wire. `calls` shows what blocked each of its routes.
+- Each day, a subscriber has a 60% chance of ringing each friend for a chat. On market day, there's
+  also a 90% chance of ringing each friend in the market's village.
 - People only ring friends who subscribe. News starts with one village's founders, travels only by
   telephone, and is passed on only the first time that it's heard. Nobody rings the friend who first
   told them with it.

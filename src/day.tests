@@ -122,6 +122,39 @@ test "someone who fails tries again in two to eight minutes" {
   expect pauses.keys().sorted() == [2, 3, 4, 5, 6, 7, 8]
 }
 
+fn first_tries(log: DayLog) -> Map<(Person, Person), Int> {
+  firsts = log.entries.filter(entry => entry.try_number == 1)
+  Map.of(firsts, entry => ((entry.caller, entry.callee), entry.minute))
+}
+
+test "someone who is on another call rings as soon as they're free" {
+  // With no operators nobody is ever on a call, so that day shows when each one was wanted.
+  wanted = first_tries(play(DayPlan { seed: 5 }, community_of(5, 2), mesh(0, 0)))
+  log = play(DayPlan { seed: 5 }, community_of(5, 2), mesh(9, 9))
+  var talking = Set<(Person, Int)>()
+  for entry in log.entries {
+    :talks_until(end) = entry.sequel else continue
+    for minute in entry.minute..end {
+      talking.extend([(entry.caller, minute), (entry.callee, minute)])
+    }
+  }
+
+  rung = first_tries(log)
+  expect rung != wanted
+  for (caller, callee), due in wanted {
+    start = rung.get((caller, callee)) else panic("every call that's wanted is tried")
+    expect start >= due
+    for minute in due..start { expect talking.has((caller, minute)) }
+  }
+}
+
+test "even the busiest day is over before the next morning" {
+  news = News { ..scandal, eagerness: 1.0 }
+  network = with_every_detour(each(mesh(0, 1), mesh(1, 1), mesh(99, 99)))
+  log = play(DayPlan { seed: 5, news }, community_of(5, 1), network)
+  expect log.entries.all(entry => entry.minute + (length(entry) else 0) < (24 + 8) * 60)
+}
+
 // The only wires run A-B-C-D-E-F, and calls are routed along them.
 fn chain() -> Network {
   var network = mesh(0, 99)
@@ -164,6 +197,29 @@ fn wanted_calls(network: Network) -> Set<(Person, Person)> {
 
 test "people want the same calls whatever the network is like" {
   expect wanted_calls(mesh(0, 0)) == wanted_calls(mesh(9, 9))
+}
+
+test "people ring 60% of their friends for a chat, and separately 90% of those at the market" {
+  community = community_of(1, 1)
+  var pairs = 0, chats = 0, trades = 0, both = 0
+  for seed in 0..10 {
+    log = play(DayPlan { seed: u64(seed), market: :coldwell }, community, mesh(99, 99))
+    rung = Set.of(log.entries.map(entry => (entry.caller, entry.callee, entry.purpose)))
+    for callee in residents(:coldwell) {
+      for caller in community.friendships.of(callee) {
+        has_chat = rung.has((caller, callee, :chat))
+        has_trade = rung.has((caller, callee, :trade))
+        pairs += 1
+        chats += Int(has_chat)
+        trades += Int(has_trade)
+        both += Int(has_chat and has_trade)
+      }
+    }
+  }
+
+  for (count, per_thousand) in [(chats, 600), (trades, 900), (both, 540)] {
+    expect (1000 * count / pairs - per_thousand).abs() <= 21  // That's three standard deviations.
+  }
 }
 
 test "only subscribers ring or are rung" {

@@ -123,3 +123,11 @@ test "the list of calls is of the day that was asked for" {
   expect calls(month, :gossip, [:village(:dunmere)])
     == tell(month.days[2].entries[0]) + "Gossip day in January: 1 of 2 tries shown.\n"
 }
+
+test "a call is listed only if it passes every filter" {
+  var filters: List<Filter> = [:village(:coldwell), :village(:dunmere), :hour(12)]
+  month = three_days()
+  expect calls(month, :gossip, filters).ends_with("1 of 2 tries shown.\n")
+  filters.insert(each(0..=3), :lost)
+  expect calls(month, :gossip, filters).ends_with("0 of 2 tries shown.\n")
+}

@@ -72,6 +72,12 @@ test "the report shows lost calls, idle wires and who joined because of whom" {
     """
 }
 
+test "grumblers are mentioned if there's even one" {
+  var month = small_month()
+  month.changes.grumblers = each(0..=2)
+  expect subscribers(month).contains("lost too many calls") == (month.changes.grumblers != 0)
+}
+
 fn day_with(lost: Size, connected: Size) -> DayLog {
   failed = lost_call([blocked_by("AB", :circuits_busy(:ab))])
   DayLog {
