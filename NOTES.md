@@ -9,6 +9,12 @@ SPEC.md is a short brief, so these were decided without the owner.
 - **What does an operator limit?** How many calls an exchange can carry at once, including those
   that only pass through it.
 - **Is a game saved?** No. The same seed and the same commands play the same game again.
+- **Does someone who made no calls recommend the telephone?** Yes, and they never leave. So now and
+  then a household joins a network that can't carry a call. The alternative is to require a call
+  that got through.
+- **Should the gossip day's busiest moment be one that the news caused?** It's the first time in the
+  whole day that the most circuits were in use, which on a small network can be before the news
+  breaks. The alternative is to look only after that.
 
 ## Rules that must always hold
 1. A call holds one circuit on every link of its route, and releases them all when it ends.
@@ -50,5 +56,6 @@ SPEC.md is a short brief, so these were decided without the owner.
 - Detours are said to have helped, or hurt, only if the number of lost calls and their share agree.
 - A subscriber who lost at most a tenth of the month's calls has an 11% chance of persuading each
   friend. One who lost a quarter, and at least three, leaves, and may be persuaded again later.
+- The report credits a new subscriber to all the friends who recommended it, however many it took.
 - Each village has six founders, who subscribe from the start and never leave.
 - Cutting a link's last circuit takes its poles down too, so they'd have to be paid for again.

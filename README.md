@@ -60,18 +60,22 @@ proved are checked at run time.
 - An accepted order is charged at its price, changes the circuits, operators or lists that it names,
   and leaves the rest of the network alone. Nothing is built for free, and no order starts or
   deepens a debt. The prices themselves are only tested.
-- A refused order changes nothing. The company refuses one only for want of money, circuits or
-  operators.
+- A refused order changes nothing. Once an order has been understood, it's refused only for want of
+  money, circuits or operators, or because the game is over.
 - An accepted `route … via` sets the lists of just the calls that it names. Each has the
-  alternatives in the order typed, less any that would visit an exchange twice. Splitting the line
-  into words, recognizing a village's name and which lines are accepted are only tested.
+  alternatives in the order typed, less any that would visit an exchange twice. `route … none`
+  clears just those that it names. Splitting the line into words, recognizing a village's name and
+  which lines are accepted are only tested.
 - `undo` puts the company back as it was before the latest order, and can't reach past a `run`.
+- Orders and `undo` leave the subscribers, the calendar and the last report alone. `map`, `routes`,
+  `report`, `calls` and `help` change nothing.
 
 **Months**
 - The three days are played on the player's network. The replay is played on one with the same wires
-  and operators. That this one keeps just each first wired route is only tested.
+  and operators, in which each call has just its first wired route. It's skipped only if no call
+  has a second.
 - Tolls come from all three days' connected calls between villages, and the cash changes by the
-  month's profit. The rent, wages and upkeep are only tested.
+  month's profit. The rent, wages and upkeep, and adding them up, are only tested.
 - Whoever joins is credited to at least one friend. Those friends already had telephones, and lost
   at most a tenth of their calls.
 - A subscriber leaves just when they lost a quarter of their calls, and at least three, and aren't a
@@ -85,9 +89,9 @@ proved are checked at run time.
   an exchange's minutes and the step that skips the teller, but not the finished log.
 - What the claims take as given: who lives where, who is a founder, who is whose friend, and how
   many calls an operator minds.
-- Reading the other commands, and passing each command on to the company. Generated orders are
+- Reading the other commands, and handing on the command that was read. Generated orders are
   checked against a ledger kept on paper, and generated `route` commands against a plain table.
-- The report's figures, and everything that's printed.
+- The report's figures, and everything that's printed. Generated days are played again without all
+  that the report calls "never needed", and have to go the same way.
 - The forecasts, the chance of persuading a friend, and the endings.
 - The balance: detours help on a quiet day and hurt in a scandal, and following the reports pays.
-  No test fixes the exact chance of a chat or a market call.
