@@ -1,6 +1,6 @@
 // Reads the lines that the player types.
 import ./almanac { DayKind }
-import ./company { Count, DetourList, Order }
+import ./company { Count, DetourList, Order, Reserve }
 import ./daybook { Filter }
 import ./route { Route }
 import ./valley { Link, Village }
@@ -11,6 +11,7 @@ pub table Verb | example: Str             | meaning: Str {
   hire         | "hire C [2]"             | "take on operators"
   dismiss      | "dismiss C [2]"          | "let operators go"
   route        | "route A D via C or F E" | "if A-D is busy, A tries A-C-D, and then A-F-E-D"
+  reserve      | "reserve A C [2]"        | "keep a wire's last free circuits for first choices"
   undo         | "undo"                   | "take back this month's latest order, and its cost"
   routes       | "routes"                 | "list every exchange's alternatives"
   map          | "map"                    | "show the wires, the operators and the prices"
@@ -79,6 +80,8 @@ fn parse_words(words: [Str]) -> Command? {
     (:route, [from, to, "none"]) => :order(:route(detour_lists(parse_ends(from, to), [])))
     (:route, [from, to, "via", ..]) =>
       :order(:route(detour_lists(parse_ends(from, to), parse_alternatives(words[4..]))))
+    (:reserve, [a, b]) => :order(:reserve(parse_link(a, b), 1))
+    (:reserve, [a, b, count]) => :order(:reserve(parse_link(a, b), parse_reserve(count)))
     (:undo, []) => :undo
     (:routes, []) => :routes
     (:map, []) => :map
@@ -149,6 +152,11 @@ fn parse_link(one: Str, other: Str) -> Link {
 
 fn parse_count(word: Str) -> Count {
   if word.to_int() is some(number) and number >= 1 { return number }
+  fail Mistake.bad_count(word)
+}
+
+fn parse_reserve(word: Str) -> Reserve {
+  if word.to_int() is some(number) and number >= 0 { return number }
   fail Mistake.bad_count(word)
 }
 

@@ -10,6 +10,8 @@ test parse {
   "hire d 4"                      => :order(:hire(:dunmere, 4))
   "dismiss b"                     => :order(:dismiss(:bramley, 1))
   "dismiss b 2"                   => :order(:dismiss(:bramley, 2))
+  "reserve c a"                   => :order(:reserve(:ac, 1))
+  "reserve a c 0"                 => :order(:reserve(:ac, 0))
   "calls market lost detours f 9" => :calls(:market, [:lost, :detours, :village(:foxley), :hour(9)])
   "run"                           => :run
 }

@@ -16,6 +16,7 @@ pub const rent = 2
 pub const calls_per_toll_dollar = 8
 
 pub type Count = Int where it >= 1
+pub type Reserve = Int where it >= 0
 
 pub data DetourList { from: Village, to: Village, detours: List<Route> }
   where detours.all(detour => detour.runs(from, to))
@@ -26,11 +27,13 @@ pub type Order =
   | hire(Village, Count)
   | dismiss(Village, Count)
   | route(List<DetourList>)
+  | reserve(Link, Reserve)
 
 pub type Refusal =
   | too_dear(price: i128, cash: Int)
   | too_few_circuits(link: Link, circuits: Int)
   | too_few_operators(village: Village, operators: Int)
+  | too_few_to_reserve(link: Link, circuits: Int)
 
 pub data Accounts { rent: Int, tolls: Int, wages: Int, upkeep: Int }
 
@@ -48,7 +51,7 @@ pub fn Company.price(self, order: Order) -> i128 {
       (i128(count) * circuit_per_mile + poles) * link.miles
     }
     :hire(_, count) => i128(count) * training
-    :cut(_, _) | :dismiss(_, _) | :route(_) => 0
+    :cut(_, _) | :dismiss(_, _) | :route(_) | :reserve(_, _) => 0
   }
 }
 
@@ -56,6 +59,7 @@ pub spec fn Company.can_carry_out(self, order: Order) -> Bool {
   match order {
     :wire(_, _) | :hire(_, _) => @price(order) <= @cash
     :cut(link, count) => count <= @network.circuits(link)
+    :reserve(link, count) => count <= @network.circuits(link)
     :dismiss(village, count) => count <= @network.operators(village)
     :route(_) => true
   }
@@ -66,6 +70,7 @@ pub spec fn is_carried_out(order: Order, before: Network, after: Network) -> Boo
   (every link: Link {
     after.circuits(link) == before.circuits(link) + circuits_added(order, link)
   })
+    and (every link: Link { after.reserve(link) == reserve_after(order, before, link) })
     and (every village: Village {
       after.operators(village) == before.operators(village) + operators_added(order, village)
     })
@@ -82,6 +87,14 @@ spec fn circuits_added(order: Order, link: Link) -> Int {
     :wire(named, count) if named == link => count
     :cut(named, count) if named == link => -count
     else => 0
+  }
+}
+
+spec fn reserve_after(order: Order, before: Network, link: Link) -> Int {
+  match order {
+    :reserve(named, count) if named == link => count
+    :cut(named, count) if named == link => min(before.reserve(link), before.circuits(link) - count)
+    else => before.reserve(link)
   }
 }
 
@@ -140,6 +153,11 @@ pub fn Company.carry_out(edit self, order: Order) {
       invariant is_carried_out(:route(lists[..at]), old @network, @network)
 
       @network.set_detours(list.from, list.to, list.detours)
+    }
+    :reserve(link, count) => {
+      circuits = @network.circuits(link)
+      if count > circuits { fail Refusal.too_few_to_reserve(link, circuits) }
+      @network.set_reserve(link, count)
     }
   }
 

@@ -67,3 +67,22 @@ test "cutting a link's last circuit takes its poles down too" {
   company.carry_out(:cut(:ac, 1))
   expect company.price(:wire(:ac, 1)) == 80
 }
+
+test "a cut lowers a reserve only as far as it must, and stringing never raises one" {
+  var company = Company.new()
+  company.carry_out(:wire(:ac, 3))
+  company.carry_out(:reserve(:ac, 2))
+  (cut, left) = each((1, 2), (2, 1), (3, 0))
+  company.carry_out(:cut(:ac, cut))
+  expect company.network.reserve(:ac) == left
+  company.carry_out(:wire(:ac, cut))
+  expect company.network.reserve(:ac) == left
+}
+
+test "a reserve is free, even in debt, and outlasts the month" {
+  var company = Company { cash: -5, network: mesh(2, 1) }
+  company.carry_out(:reserve(:ac, 2))
+  expect company.cash == -5
+  _ = company.close_books(0, 0)
+  expect company.network.reserve(:ac) == 2
+}

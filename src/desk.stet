@@ -6,7 +6,7 @@ import ./day
 import ./network { Network, calls_per_operator }
 import ./prose { dollars, wrapped }
 import ./route { Route }
-import ./valley { Village }
+import ./valley { Link, Village }
 
 pub fn help() -> Text {
   commands = prose.columns(Verb.all.map(verb => ["  {verb.example}", "{verb.meaning}"]), numbers: 0)
@@ -41,6 +41,10 @@ pub fn confirmation(order: Order, network: Network) -> Text {
     }
     :route([list]) => instructions(network, list.from, list.to)
     :route(lists) => "Rewrote {lists.size} lists of alternatives. Type \"routes\" to see them.\n"
+    :reserve(link, _) => {
+      circuits = prose.circuits(network.circuits(link))
+      "{link.title()} now reserves {network.reserve(link)} of {circuits}.\n"
+    }
   }
 }
 
@@ -51,6 +55,8 @@ pub fn refusal(reason: Refusal) -> Text {
       "You can't cut that many: {link.title()} has {prose.circuits(count)}."
     :too_few_operators(village, count) =>
       "You can't dismiss that many: {village.title} has {prose.operators(count)}."
+    :too_few_to_reserve(link, count) =>
+      "You can't reserve that many: {link.title()} has {prose.circuits(count)}."
   })
 }
 
@@ -84,7 +90,15 @@ pub fn routes(network: Network) -> Text {
   }
 
   if page.is_empty() { page = "Every exchange tries only the direct line.\n" }
-  page + dead_ends(network)
+  page + reserves(network) + dead_ends(network)
+}
+
+fn reserves(network: Network) -> Text {
+  reserved = Link.all
+    .filter(link => network.reserve(link) > 0)
+    .map(link => "{link.title()} {network.reserve(link)} of {network.circuits(link)}")
+  if reserved.is_empty() { return "" }
+  wrapped("Reserved: {reserved.join(", ")}.", indent: 2)
 }
 
 fn instructions(network: Network, from: Village, to: Village) -> Text {

@@ -1,4 +1,4 @@
-// What the player has built: wires, operators, and each exchange's list of detours.
+// What the player has built: wires and their reserves, operators, and each exchange's detours.
 import ./route { Route }
 import ./valley { Link, Village, link_count, village_count }
 
@@ -6,6 +6,7 @@ pub const calls_per_operator = 5
 
 pub type Network {
   circuits_by_link: [Size; link_count],
+  reserves_by_link: [Size; link_count],
   operators_by_village: [Size; village_count],
   // By the caller's village and the callee's, in the order that they're tried.
   detours: Map<(Village, Village), List<Route>>,
@@ -13,11 +14,14 @@ pub type Network {
   claim every ends, listed in @detours {
     every detour in listed { detour.runs(ends.0, ends.1) }
   }
+  // No wire reserves more circuits than it has.
+  claim every link: Link { @reserve(link) <= @circuits(link) }
 
 // The company starts with an operator in each village, and no wires.
 pub fn Network.new() -> Network {
   Network {
     circuits_by_link: [0; link_count],
+    reserves_by_link: [0; link_count],
     operators_by_village: [1; village_count],
     detours: Map(),
   }
@@ -26,6 +30,9 @@ pub fn Network.new() -> Network {
 pub fn Network.circuits(self, link: Link) -> Size { @circuits_by_link[Int(link)] }
 pub fn Network.operators(self, village: Village) -> Size { @operators_by_village[Int(village)] }
 
+// How many of the wire's circuits a call has to leave free, unless it's on its first choice.
+pub fn Network.reserve(self, link: Link) -> Size { @reserves_by_link[Int(link)] }
+
 // How many calls the village's exchange can carry at once.
 pub fn Network.call_limit(self, village: Village) -> Int {
   @operators(village) * calls_per_operator
@@ -33,6 +40,13 @@ pub fn Network.call_limit(self, village: Village) -> Int {
 
 pub fn Network.set_circuits(edit self, link: Link, count: Size) {
   @circuits_by_link[Int(link)] = count
+  @reserves_by_link[Int(link)] = min(@reserves_by_link[Int(link)], count)
+}
+
+pub fn Network.set_reserve(edit self, link: Link, count: Size) {
+  proved require count <= @circuits(link)
+
+  @reserves_by_link[Int(link)] = count
 }
 
 pub fn Network.set_operators(edit self, village: Village, count: Size) {

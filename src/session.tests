@@ -25,6 +25,8 @@ test "a line that's refused is explained, and changes nothing" {
     "hire a 0",
     "wire a a",
     "route a b via c, c",
+    "reserve a c",
+    "reserve a c 9223372036854775807",
   )
   expect session.answer(line).ends_with("\n")
   expect session.game.company == Game.new(1).company and session.before_orders.is_empty()
@@ -90,6 +92,43 @@ test "the routes page shows the lists as they were typed" {
     == "Ashby to Dunmere: A-D (unwired), A-F-E-D (unwired), A-C-D (unwired)"
 }
 
+fn Session.answer_all(edit self, lines: [Str]) -> Text {
+  var replies = ""
+  for line in lines { replies += @answer(line) }
+  replies
+}
+
+test "a reserve is confirmed, listed before the warnings, taken back and cleared" {
+  var session = Session.new(1)
+  _ = session.answer("wire a c 3")
+  unreserved = session.answer("routes")
+  expect session.answer_all(["reserve c a", "reserve a c 2", "routes", "undo"]).lines() == [
+    "Ashby-Coldwell now reserves 1 of 3 circuits.",
+    "Ashby-Coldwell now reserves 2 of 3 circuits.",
+    "Every exchange tries only the direct line.",
+    "Reserved: Ashby-Coldwell 2 of 3.",
+    "No wire or route yet for calls from A to B/D/E/F, B to A/C/D/E/F, C to B/D/E/F,",
+    "D to A/B/C/E/F, E to A/B/C/D/F, F to A/B/C/D/E.",
+    "The order is taken back. The company has $700.",
+  ]
+  expect session.answer("routes").lines()[1] == "Reserved: Ashby-Coldwell 1 of 3."
+  expect session.answer("reserve a c 0") == "Ashby-Coldwell now reserves 0 of 3 circuits.\n"
+  expect session.answer("routes") == unreserved
+}
+
+test "a reserve has to fit its wire, and other mistakes are answered as for wire" {
+  var session = Session.new(1)
+  expect session.answer("reserve a c")
+    == "You can't reserve that many: Ashby-Coldwell has 0 circuits.\n"
+  _ = session.answer("wire a c 3")
+  expect session.answer("reserve a c 4")
+    == "You can't reserve that many: Ashby-Coldwell has 3 circuits.\n"
+  expect session.answer("reserve a") == "Write it like this: reserve A C [2]\n"
+
+  rest = each("a c -1", "a c two", "a a", "a x", "a a -1", "a, c")
+  expect session.answer("reserve {rest}") == session.answer("wire {rest}")
+}
+
 test "a month is told with its highlights, and then its report" {
   var session = Session.new(1)
   played = session.answer("run")
@@ -106,7 +145,7 @@ test "when the year is out, the standing is given and no order is taken" {
   expect played.contains(
     "{households} of 300 households have a telephone, and the company has ${firm.cash}."
   )
-  expect session.answer(each("run", "hire a", "route a b via c")) == game_over
+  expect session.answer(each("run", "hire a", "route a b via c", "reserve a c 0")) == game_over
   expect session.game.company == firm
 }
 
@@ -147,19 +186,26 @@ test "any play is answered in whole lines that fit a terminal" (seed: Int, moves
 }
 
 type Few = Int where 1 <= it <= 3
+type FewOrNone = Int where 0 <= it <= 3
 
 type Step =
   | wire(Link, Few)
   | cut(Link, Few)
   | hire(Village, Few)
   | dismiss(Village, Few)
+  | reserve(Link, FewOrNone)
   | undo
   | run
 
 type Steps = List<Step> where it.size <= 30
 
 // The company as the player might keep it on paper, from the prices in the help.
-data Ledger { cash: Int = 900, circuits: [Int; 15] = [0; 15], operators: [Int; 6] = [1; 6] }
+data Ledger {
+  cash: Int = 900,
+  circuits: [Int; 15] = [0; 15],
+  reserves: [Int; 15] = [0; 15],
+  operators: [Int; 6] = [1; 6],
+}
 
 // Returns none if the step isn't an order that can be carried out.
 fn Ledger.after(self, step: Step) -> Ledger? {
@@ -169,12 +215,19 @@ fn Ledger.after(self, step: Step) -> Ledger? {
       next.cash -= link.miles * (15 * count + if @circuits[Int(link)] == 0 { 5 } else { 0 })
       next.circuits[Int(link)] += count
     }
-    :cut(link, count) => next.circuits[Int(link)] -= count
+    :cut(link, count) => {
+      next.circuits[Int(link)] -= count
+      next.reserves[Int(link)] = min(@reserves[Int(link)], next.circuits[Int(link)])
+    }
     :hire(village, count) => {
       next.cash -= 20 * count
       next.operators[Int(village)] += count
     }
     :dismiss(village, count) => next.operators[Int(village)] -= count
+    :reserve(link, count) => {
+      if count > @circuits[Int(link)] { return none }
+      next.reserves[Int(link)] = count
+    }
     :undo | :run => return none
   }
 
@@ -188,6 +241,7 @@ fn Step.line(self) -> Text {
     :cut(link, count) => "cut {link.other.title} {link.one.initial} {count}"
     :hire(village, count) => "hire {village.initial} {count}"
     :dismiss(village, count) => "dismiss {village.title} {count}"
+    :reserve(link, count) => "reserve {link.other.initial} {link.one.title} {count}"
     :undo => "undo"
     :run => "run"
   }
@@ -215,6 +269,7 @@ test "orders, undo and the accounts agree with a ledger kept on paper" (steps: S
     firm = session.game.company
     expect firm.cash == ledger.cash
     expect Link.all.map(link => firm.network.circuits(link)) == ledger.circuits
+    expect Link.all.map(link => firm.network.reserve(link)) == ledger.reserves
     expect Village.all.map(village => firm.network.operators(village)) == ledger.operators
   }
 }
