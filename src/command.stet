@@ -80,8 +80,8 @@ fn parse_words(words: [Str]) -> Command? {
     (:route, [from, to, "none"]) => :order(:route(detour_lists(parse_ends(from, to), [])))
     (:route, [from, to, "via", ..]) =>
       :order(:route(detour_lists(parse_ends(from, to), parse_alternatives(words[4..]))))
-    (:reserve, [a, b]) => :order(:reserve(parse_link(a, b), 1))
-    (:reserve, [a, b, count]) => :order(:reserve(parse_link(a, b), parse_reserve(count)))
+    (:reserve, [a, b]) => :order(parse_reserve_order(a, b, "1"))
+    (:reserve, [a, b, count]) => :order(parse_reserve_order(a, b, count))
     (:undo, []) => :undo
     (:routes, []) => :routes
     (:map, []) => :map
@@ -153,6 +153,16 @@ fn parse_link(one: Str, other: Str) -> Link {
 fn parse_count(word: Str) -> Count {
   if word.to_int() is some(number) and number >= 1 { return number }
   fail Mistake.bad_count(word)
+}
+
+fn parse_reserve_order(one: Str, other: Str, count: Str) -> Order {
+  if one != "all" and other != "all" {
+    return :reserve(parse_link(one, other), parse_reserve(count))
+  }
+
+  ends = parse_ends(one, other)
+  links = Link.all.filter(link => ends.any(((a, b)) => link.joins(a, b)))
+  :reserve_up_to(links, parse_reserve(count))
 }
 
 fn parse_reserve(word: Str) -> Reserve {

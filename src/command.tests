@@ -12,6 +12,7 @@ test parse {
   "dismiss b 2"                   => :order(:dismiss(:bramley, 2))
   "reserve c a"                   => :order(:reserve(:ac, 1))
   "reserve a c 0"                 => :order(:reserve(:ac, 0))
+  "reserve all c"                 => :order(:reserve_up_to([:ac, :bc, :cd, :ce, :cf], 1))
   "calls market lost detours f 9" => :calls(:market, [:lost, :detours, :village(:foxley), :hour(9)])
   "run"                           => :run
 }

@@ -28,6 +28,7 @@ pub type Order =
   | dismiss(Village, Count)
   | route(List<DetourList>)
   | reserve(Link, Reserve)
+  | reserve_up_to(List<Link>, Reserve)  // A wire that has fewer circuits reserves them all.
 
 pub type Refusal =
   | too_dear(price: i128, cash: Int)
@@ -51,7 +52,7 @@ pub fn Company.price(self, order: Order) -> i128 {
       (i128(count) * circuit_per_mile + poles) * link.miles
     }
     :hire(_, count) => i128(count) * training
-    :cut(_, _) | :dismiss(_, _) | :route(_) | :reserve(_, _) => 0
+    :cut(_, _) | :dismiss(_, _) | :route(_) | :reserve(_, _) | :reserve_up_to(_, _) => 0
   }
 }
 
@@ -61,7 +62,7 @@ pub spec fn Company.can_carry_out(self, order: Order) -> Bool {
     :cut(link, count) => count <= @network.circuits(link)
     :reserve(link, count) => count <= @network.circuits(link)
     :dismiss(village, count) => count <= @network.operators(village)
-    :route(_) => true
+    :route(_) | :reserve_up_to(_, _) => true
   }
 }
 
@@ -93,6 +94,7 @@ spec fn circuits_added(order: Order, link: Link) -> Int {
 spec fn reserve_after(order: Order, before: Network, link: Link) -> Int {
   match order {
     :reserve(named, count) if named == link => count
+    :reserve_up_to(named, count) if named.has(link) => min(count, before.circuits(link))
     :cut(named, count) if named == link => min(before.reserve(link), before.circuits(link) - count)
     else => before.reserve(link)
   }
@@ -158,6 +160,9 @@ pub fn Company.carry_out(edit self, order: Order) {
       circuits = @network.circuits(link)
       if count > circuits { fail Refusal.too_few_to_reserve(link, circuits) }
       @network.set_reserve(link, count)
+    }
+    :reserve_up_to(links, count) => for link in links {
+      @network.set_reserve(link, min(count, @network.circuits(link)))
     }
   }
 

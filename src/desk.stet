@@ -45,6 +45,10 @@ pub fn confirmation(order: Order, network: Network) -> Text {
       circuits = prose.circuits(network.circuits(link))
       "{link.title()} now reserves {network.reserve(link)} of {circuits}.\n"
     }
+    :reserve_up_to(links, _) => {
+      wires = links.count(link => network.circuits(link) > 0).with_noun("wire", "wires")
+      "Set the reserve on {wires}. Type \"routes\" to see them.\n"
+    }
   }
 }
 

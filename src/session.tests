@@ -26,6 +26,8 @@ test "a line that's refused is explained, and changes nothing" {
     "wire a a",
     "route a b via c, c",
     "reserve a c",
+    "reserve all x",
+    "reserve all all -1",
     "reserve a c 9223372036854775807",
   )
   expect session.answer(line).ends_with("\n")
@@ -129,6 +131,29 @@ test "a reserve has to fit its wire, and other mistakes are answered as for wire
   expect session.answer("reserve {rest}") == session.answer("wire {rest}")
 }
 
+test "with all, each strung wire that's covered reserves as much of the count as it can" {
+  var session = Session.new(1)
+  expect session.answer("reserve all all")
+    == "Set the reserve on 0 wires. Type \"routes\" to see them.\n"
+  _ = session.answer_all(["wire a c 3", "wire a b 1", "wire c d 2"])
+  expect session.answer("reserve all all 2").starts_with("Set the reserve on 3 wires.")
+  expect session.answer("routes").lines()[1..3]
+    == ["Reserved: Ashby-Bramley 1 of 1, Ashby-Coldwell 2 of 3, Coldwell-Dunmere 2 of", "  2."]
+  expect session.answer("reserve all d 0").starts_with("Set the reserve on 1 wire.")
+
+  for (line, reserved) in [
+    ("cut a c 1", "Ashby-Bramley 1 of 1, Ashby-Coldwell 2 of 2"),
+    ("cut a c 1", "Ashby-Bramley 1 of 1, Ashby-Coldwell 1 of 1"),
+    ("undo", "Ashby-Bramley 1 of 1, Ashby-Coldwell 2 of 2"),
+    ("cut a c 2", "Ashby-Bramley 1 of 1"),
+    ("wire a c 2", "Ashby-Bramley 1 of 1"),
+    ("reserve a all 9223372036854775807", "Ashby-Bramley 1 of 1, Ashby-Coldwell 2 of 2"),
+  ] {
+    _ = session.answer(line)
+    expect session.answer("routes").lines()[1] == "Reserved: {reserved}."
+  }
+}
+
 test "a month is told with its highlights, and then its report" {
   var session = Session.new(1)
   played = session.answer("run")
@@ -194,6 +219,7 @@ type Step =
   | hire(Village, Few)
   | dismiss(Village, Few)
   | reserve(Link, FewOrNone)
+  | reserve_all(Village?, FewOrNone)  // `none` stands for "all" at both ends.
   | undo
   | run
 
@@ -228,6 +254,11 @@ fn Ledger.after(self, step: Step) -> Ledger? {
       if count > @circuits[Int(link)] { return none }
       next.reserves[Int(link)] = count
     }
+    :reserve_all(end, count) => for link in Link.all {
+      if end is none or end == link.one or end == link.other {
+        next.reserves[Int(link)] = min(count, @circuits[Int(link)])
+      }
+    }
     :undo | :run => return none
   }
 
@@ -242,6 +273,7 @@ fn Step.line(self) -> Text {
     :hire(village, count) => "hire {village.initial} {count}"
     :dismiss(village, count) => "dismiss {village.title} {count}"
     :reserve(link, count) => "reserve {link.other.initial} {link.one.title} {count}"
+    :reserve_all(end, count) => "reserve {end?.title else "all"} ALL {count}"
     :undo => "undo"
     :run => "run"
   }
