@@ -40,6 +40,7 @@ fn subscribers_after_a_year(is_diligent: Bool) -> Int {
       year.company.carry_out(match loss.obstacle {
         :no_wire(link) | :circuits_busy(link) => :wire(link, 1)
         :operators_busy(village) => :hire(village, 1)
+        :circuits_reserved(_) => panic("a loss is put down to what blocked the first choice")
       }) catch :too_dear(_, _) {}
     }
   }

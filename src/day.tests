@@ -1,4 +1,4 @@
-import ./helpers { community_of, mesh, with_every_detour }
+import ./helpers { community_of, mesh, with_every_detour, with_reserves }
 import ./people { residents }
 import ./route { Route }
 import ./valley { Link, Village }
@@ -16,18 +16,25 @@ fn audit(log: DayLog, network: Network) {
     full_links = Link.all.filter(
       link => going_on.count(talk => talk.route.links.has(link)) >= network.circuits(link)
     )
+    reserved_links = Link.all.filter(link => {
+      in_use = going_on.count(talk => talk.route.links.has(link))
+      in_use + network.reserve(link) >= network.circuits(link)
+    })
+
     full_stops = Village.all.filter(
       stop => going_on.count(talk => talk.route.stops.has(stop)) >= 5 * network.operators(stop)
     )
     routes = network.routes(entry.caller.village(), entry.callee.village())
-    first_clear = routes.find_where(route => {
-      not route.links.any(link => full_links.has(link))
-        and not route.stops.any(stop => full_stops.has(stop))
+    first_choice = routes.find_where(route => route.links.all(link => network.circuits(link) > 0))
+    first_clear = List.filled_by(routes.size, at => at).find_where(at => {
+      closed_links = if at == first_choice { full_links } else { reserved_links }
+      not routes[at].links.any(link => closed_links.has(link))
+        and not routes[at].stops.any(stop => full_stops.has(stop))
     })
 
     expect entry.attempt.blocked.map(blocked => blocked.route)
       == routes[..first_clear else routes.size]
-    for blocked in entry.attempt.blocked {
+    for position, blocked in entry.attempt.blocked {
       is_wired = blocked.route.links.all(link => network.circuits(link) > 0)
       is_minded = not blocked.route.stops.any(stop => full_stops.has(stop))
       expect match blocked.obstacle {
@@ -35,6 +42,11 @@ fn audit(log: DayLog, network: Network) {
         :circuits_busy(link) =>
           blocked.route.links.has(link) and full_links.has(link) and is_wired and is_minded
         :operators_busy(stop) => blocked.route.stops.has(stop) and full_stops.has(stop) and is_wired
+        :circuits_reserved(link) => position != first_choice
+          and is_wired
+          and is_minded
+          and not blocked.route.links.any(other => full_links.has(other))
+          and blocked.route.links.first_where(other => reserved_links.has(other)) == link
       }
     }
 
@@ -59,6 +71,7 @@ type Few = Int where 0 <= it <= 3
 test "a whole day passes the audit, on any network" (
   seed: u16,
   circuits: [Few; 15],
+  reserves: [Few; 15],
   operators: [Few; 6],
   detours: List<List<Village>>,
 ) {
@@ -66,6 +79,7 @@ test "a whole day passes the audit, on any network" (
   var network = with_every_detour(Network.new())
   for link in Link.all { network.set_circuits(link, circuits[Int(link)]) }
   for village in Village.all { network.set_operators(village, operators[Int(village)]) }
+  network = with_reserves(network, link => reserves[Int(link)])
   for stops in detours {
     detour = Route.through(Set.of(stops).keys()) else continue
     listed = [detour] + network.detours_for(detour.from(), detour.to())

@@ -33,6 +33,15 @@ pub fn with_every_detour(take network: Network) -> Network {
   network
 }
 
+// Each wire reserves its own count, or all its circuits if it has fewer.
+pub fn with_reserves(take network: Network, count: fn(Link) -> Size) -> Network {
+  for link in Link.all {
+    network.set_reserve(link, min(count(link), network.circuits(link)))
+  }
+
+  network
+}
+
 // One household in every `spacing` has a telephone, and so do the founders.
 pub fn community_of(seed: Int, spacing: Int) -> Community {
   var rng = random.new(seed)

@@ -30,6 +30,7 @@ pub fn obstacle(what: Obstacle) -> Text {
     :no_wire(link) => "no {link.title()} wire"
     :operators_busy(village) => "no operator free at {village.title}"
     :circuits_busy(link) => "{link.title()} circuits all busy"
+    :circuits_reserved(link) => "{link.title()} circuits reserved"
   }
 }
 

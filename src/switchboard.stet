@@ -4,7 +4,11 @@ import ./people { Person }
 import ./route { Route }
 import ./valley { Link, Village, link_count, village_count }
 
-pub type Obstacle = no_wire(Link) | operators_busy(Village) | circuits_busy(Link)
+pub type Obstacle =
+  | no_wire(Link)
+  | operators_busy(Village)
+  | circuits_busy(Link)
+  | circuits_reserved(Link)
 
 pub data BlockedRoute { route: Route, obstacle: Obstacle }
 
@@ -50,9 +54,23 @@ spec fn calls_through(calls: [Call], village: Village) -> Int {
   calls.count(call => call.route.stops.has(village))
 }
 
-spec fn is_clear(network: Network, calls: [Call], route: Route) -> Bool {
+spec fn has_room(network: Network, calls: [Call], route: Route) -> Bool {
   (every link in route.links { calls_over(calls, link) < network.circuits(link) })
     and every stop in route.stops { calls_through(calls, stop) < network.call_limit(stop) }
+}
+
+spec fn is_down_to_reserve(network: Network, calls: [Call], link: Link) -> Bool {
+  network.circuits(link) - calls_over(calls, link) <= network.reserve(link)
+}
+
+// Whether the route at this position comes after the first choice, which is the first that's wired.
+spec fn is_later_route(network: Network, routes: [Route], at: Int) -> Bool {
+  routes.first_items(at).any(earlier => earlier.links.all(link => network.circuits(link) > 0))
+}
+
+spec fn is_clear(network: Network, calls: [Call], route: Route, is_later: Bool) -> Bool {
+  has_room(network, calls, route)
+    and not (is_later and route.links.any(link => is_down_to_reserve(network, calls, link)))
 }
 
 spec fn is_in_the_way(network: Network, calls: [Call], obstacle: Obstacle, route: Route) -> Bool {
@@ -63,10 +81,12 @@ spec fn is_in_the_way(network: Network, calls: [Call], obstacle: Obstacle, route
     :circuits_busy(link) => route.links.has(link)
       and calls_over(calls, link) == network.circuits(link)
       and network.circuits(link) > 0
+    :circuits_reserved(link) => route.links.has(link) and is_down_to_reserve(network, calls, link)
   }
 }
 
-// Of several things in the way, a missing wire is named first, then operators, then circuits.
+// Of several things in the way, a missing wire is named first, then operators, then circuits, and
+// only then the first reserve along the route.
 spec fn is_named_first(network: Network, calls: [Call], obstacle: Obstacle, route: Route) -> Bool {
   is_wired = every link in route.links { network.circuits(link) > 0 }
   is_minded = every stop in route.stops { calls_through(calls, stop) < network.call_limit(stop) }
@@ -74,6 +94,8 @@ spec fn is_named_first(network: Network, calls: [Call], obstacle: Obstacle, rout
     :no_wire(_) => true
     :operators_busy(_) => is_wired
     :circuits_busy(_) => is_wired and is_minded
+    :circuits_reserved(named) => has_room(network, calls, route)
+      and route.links.first_where(link => is_down_to_reserve(network, calls, link)) == named
   }
 }
 
@@ -95,14 +117,16 @@ pub fn Switchboard.is_talking(self, person: Person) -> Bool {
   @calls.any(call => call.involves(person))
 }
 
-fn Switchboard.obstacle(self, route: Route) -> Obstacle? {
+// `is_later` says that the route comes after the call's first choice.
+fn Switchboard.obstacle(self, route: Route, is_later: Bool) -> Obstacle? {
   claim if result is some(found) {
     is_in_the_way(@network, @calls, found, route)
   } else {
-    is_clear(@network, @calls, route)
+    is_clear(@network, @calls, route, is_later)
   }
 
   claim if result is some(found) { is_named_first(@network, @calls, found, route) }
+  claim if result is some(:circuits_reserved(_)) { is_later }
 
   // A missing wire is named first, since no amount of waiting would mend it.
   if @network.missing_wire(route) is some(link) { return :no_wire(link) }
@@ -112,6 +136,12 @@ fn Switchboard.obstacle(self, route: Route) -> Obstacle? {
 
   for link in route.links {
     if @circuits_in_use(link) == @network.circuits(link) { return :circuits_busy(link) }
+  }
+
+  if not is_later { return none }
+  for link in route.links {
+    free = @network.circuits(link) - @circuits_in_use(link)
+    if free <= @network.reserve(link) { return :circuits_reserved(link) }
   }
 
   none
@@ -126,10 +156,12 @@ spec fn follows_list(network: Network, calls: [Call], attempt: Attempt, routes: 
       blocked.route == routes[at]
         and is_in_the_way(network, calls, blocked.obstacle, blocked.route)
         and is_named_first(network, calls, blocked.obstacle, blocked.route)
+        and (blocked.obstacle is not :circuits_reserved(_) or is_later_route(network, routes, at))
     })
     and match attempt.outcome {
-      :connected(route) | :engaged(route) =>
-        tried < routes.size and route == routes[tried] and is_clear(network, calls, route)
+      :connected(route) | :engaged(route) => tried < routes.size
+        and route == routes[tried]
+        and is_clear(network, calls, route, is_later_route(network, routes, tried))
       :lost => tried == routes.size
     }
 }
@@ -158,14 +190,15 @@ fn Switchboard.try_routes(self, routes: [Route], callee: Person) -> Attempt {
   claim follows_list(@network, @calls, result, routes)
   claim if result.outcome is not :lost { (result.outcome is :engaged(_)) == @is_talking(callee) }
 
-  var blocked = List<BlockedRoute>()
+  var blocked = List<BlockedRoute>(), is_later = false
   for route in routes {
-    obstacle = @obstacle(route) else {
+    obstacle = @obstacle(route, is_later) else {
       outcome: Outcome = if @is_talking(callee) { :engaged(route) } else { :connected(route) }
       return Attempt { blocked, outcome }
     }
 
     blocked.push(BlockedRoute { route, obstacle })
+    if obstacle is not :no_wire(_) { is_later = true }
   }
 
   Attempt { blocked, outcome: :lost }

@@ -75,3 +75,34 @@ test "busy operators are named before busy circuits, even further along the rout
   expect board.ring(:ashby, :coldwell, 1).blocked[1]
     == blocked_by("ABC", :operators_busy(:coldwell))
 }
+
+// Calls from Ashby to Dunmere try A-D, A-B-D and A-C-D.
+fn to_dunmere(circuits: [(Link, Size)], reserves: [(Link, Size)]) -> Switchboard {
+  var network = mesh(0, 9)
+  for (link, count) in circuits { network.set_circuits(link, count) }
+  for (link, count) in reserves { network.set_reserve(link, count) }
+  network.set_detours(:ashby, :dunmere, [route_of("ABD"), route_of("ACD")])
+  Switchboard.new(network)
+}
+
+test "a later route stops at the reserve, which a first choice can still take" {
+  var board = to_dunmere([(:ad, 1), (:ac, 3), (:cd, 3)], reserves: [(:ac, 2), (:cd, 2)])
+  _ = board.ring(:ashby, :dunmere, 0)
+  expect board.ring(:ashby, :dunmere, 1).outcome == :connected(route_of("ACD"))
+  expect board.ring(:ashby, :dunmere, 2).blocked[2] == blocked_by("ACD", :circuits_reserved(:ac))
+  for rank in 2..4 {
+    expect board.ring(:coldwell, :ashby, rank).outcome == :connected(route_of("CA"))
+  }
+}
+
+test "a detour is the first choice if no route before it is wired" {
+  var board = to_dunmere([(:ab, 1), (:ac, 1), (:cd, 1)], reserves: [(:ac, 1), (:cd, 1)])
+  expect board.ring(:ashby, :dunmere, 0).outcome == :connected(route_of("ACD"))
+}
+
+test "busy circuits are named before a reserve, even further along the route" {
+  var board = to_dunmere([(:ad, 1), (:ac, 1), (:cd, 1)], reserves: [(:ac, 1)])
+  _ = board.ring(:ashby, :dunmere, 0)
+  _ = board.ring(:coldwell, :dunmere, 1)
+  expect board.ring(:ashby, :dunmere, 2).blocked[2] == blocked_by("ACD", :circuits_busy(:cd))
+}
