@@ -82,7 +82,7 @@ fn mark_of(entry: Entry) -> Str {
 
 fn aftermath(month: MonthResult) -> Text {
   log = month.day(:gossip)
-  usage = Usage.of([log])
+  usage = Usage.of([log], month.network)
   var text = "The news reached {log.heard_news.size} people."
   if usage.peak_circuits > 0 {
     strung = Link.all.sum(link => month.network.circuits(link))

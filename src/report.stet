@@ -10,7 +10,7 @@ import ./tally { Fate, Load, Loss, Usage }
 import ./valley { Link, Village }
 
 pub fn page(month: MonthResult) -> Text {
-  usage = Usage.of(month.days)
+  usage = Usage.of(month.days, month.network)
   losses = tally.losses(month.days)
   sections: List<Text> = [
     "--- Report for {month.forecast.month.title} ---\n" + calls(month) + worst_loss(losses),

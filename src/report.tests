@@ -3,8 +3,9 @@ import ./day { DayPlan, Entry, News }
 import ./game { Game }
 import ./helpers {
   blocked_by, community_of, connected_call, lost_call, mesh, route_of, with_every_detour,
+  with_reserves,
 }
-import ./switchboard { Attempt }
+import ./switchboard { Attempt, Outcome }
 import ./word_of_mouth { Changes, Joiner }
 
 fn small_month() -> MonthResult {
@@ -115,7 +116,8 @@ test "a call that took three tries is one call and two retries, and is engaged i
 
 test "an operator is only called spare if the others could have minded the peak" {
   (peak, is_spare) = each((5, true), (6, false))
-  usage = Usage.of([DayLog { entries: List.filled(peak, connected_call("A", 600, 601)) }])
+  usage =
+    Usage.of([DayLog { entries: List.filled(peak, connected_call("A", 600, 601)) }], mesh(0, 2))
   expect exchanges(mesh(0, 2), usage, []).lines()[1].ends_with("1 operator never needed")
     == is_spare
 }
@@ -123,9 +125,26 @@ test "an operator is only called spare if the others could have minded the peak"
 test "a circuit or an operator was needed if a call used it to find the callee engaged" {
   attempt = Attempt { blocked: [], outcome: :engaged(route_of("AB")) }
   sixth = Entry { ..connected_call("AB", 605, 0), attempt, sequel: :gives_up }
-  usage = Usage.of([DayLog { entries: List.filled(5, connected_call("AB", 600, 610)) + [sixth] }])
+  usage = Usage.of(
+    [DayLog { entries: List.filled(5, connected_call("AB", 600, 610)) + [sixth] }],
+    mesh(6, 2),
+  )
   section = each(wires(mesh(6, 2), usage, []), exchanges(mesh(6, 2), usage, []))
   expect not section.lines()[1].contains("never needed")
+}
+
+test "a try on a later route needed the reserve too, and one on its first choice didn't" {
+  (obstacle, spare) = each((Obstacle.circuits_busy(:ac), 2), (Obstacle.no_wire(:ac), 4))
+  var entry = connected_call("ABC", 600, 610)
+  entry.attempt.blocked = [blocked_by("AC", obstacle)]
+  if each(false, true) {
+    entry.attempt.outcome = :engaged(route_of("ABC"))
+    entry.sequel = :gives_up
+  }
+
+  network = with_reserves(mesh(5, 1), _ => 2)
+  usage = Usage.of([DayLog { entries: [entry] }], network)
+  expect wires(network, usage, []).lines()[1].ends_with("{spare} circuits never needed")
 }
 
 // Reads the report as a player would, and gets rid of all that it says was never needed.
@@ -148,6 +167,10 @@ fn without_spares(month: MonthResult) -> Network {
 
 type Several = Int where 0 <= it <= 6
 
+fn busy_day(seed: u64) -> DayPlan {
+  DayPlan { seed, market: :ashby, news: News { village: :foxley, minute: 600, eagerness: 0.9 } }
+}
+
 test "without all that was never needed, every try would have gone the same way" (
   seed: u16,
   circuits: [Several; 15],
@@ -157,12 +180,7 @@ test "without all that was never needed, every try would have gone the same way"
   var network = with_every_detour(Network.new())
   for link in Link.all { network.set_circuits(link, circuits[Int(link)]) }
   for village in Village.all { network.set_operators(village, operators[Int(village)]) }
-  plan = DayPlan {
-    seed,
-    market: :ashby,
-    news: News { village: :foxley, minute: 600, eagerness: 0.9 },
-  }
-
+  plan = busy_day(seed)
   community = community_of(seed, 9)
   log = day.play(plan, community, network)
 
@@ -174,5 +192,34 @@ test "without all that was never needed, every try would have gone the same way"
     expect again.entries[at].attempt.outcome == entry.attempt.outcome
   }
 }
+
+test "with reserves, what was never needed is the most that a wire can lose and change no try" (
+  seed: u16,
+  circuits: [Several; 15],
+  reserves: [Several; 15],
+  link: Link,
+) {
+  set_time_limit(120s)
+  var network = with_every_detour(mesh(0, 2))
+  for other in Link.all { network.set_circuits(other, circuits[Int(other)]) }
+  network = with_reserves(network, other => reserves[Int(other)])
+  community = community_of(seed, 9)
+  log = day.play(busy_day(seed), community, network)
+  month = MonthResult { ..small_month(), network, days: [DayLog {}, log, DayLog {}] }
+  needed = without_spares(month).circuits(link)
+
+  // Taking down a whole wire can give a call a new first choice, so that's judged from the log.
+  expect (needed > 0) == log.entries.any(entry => {
+    entry.attempt.outcome is :connected(route) | :engaged(route) and route.links.has(link)
+  })
+
+  for left in reverse 1..network.circuits(link) {
+    network.set_circuits(link, left)
+    again = day.play(busy_day(seed), community, network)
+    expect (outcomes(again) == outcomes(log)) == (left >= needed)
+  }
+}
+
+fn outcomes(log: DayLog) -> List<Outcome> { log.entries.map(entry => entry.attempt.outcome) }
 
 expect worst_loss([]) == "Not one call was lost.\n"

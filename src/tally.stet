@@ -1,5 +1,6 @@
 // Adds up days' logs: what became of the calls, and how hard the network worked.
 import ./day { DayLog, Entry, evening, morning }
+import ./network { Network }
 import ./route { Route }
 import ./switchboard { Obstacle }
 import ./valley { Link, Village, link_count, village_count }
@@ -34,11 +35,16 @@ pub spec fn calls_between_villages(log: DayLog) -> Int {
   )
 }
 
-// A lost call is put down to what blocked the first route that's wired all the way. If none is,
-// it's put down to the direct line's missing wire.
+// What blocked the first route that's wired all the way. It's none if that was clear, or if no
+// route is wired.
+fn first_choice_obstacle(entry: Entry) -> Obstacle? {
+  entry.attempt.blocked.first_where(each => each.obstacle is not :no_wire(_))?.obstacle
+}
+
+// A lost call is put down to what blocked its first choice, or else to the direct line's missing
+// wire.
 fn chief_obstacle(entry: Entry) -> Obstacle {
-  blocked = entry.attempt.blocked
-  (blocked.first_where(each => each.obstacle is not :no_wire(_)) else blocked[0]).obstacle
+  first_choice_obstacle(entry) else entry.attempt.blocked[0].obstacle
 }
 
 pub data Loss { obstacle: Obstacle, calls: Int }
@@ -56,12 +62,13 @@ pub fn losses(logs: [DayLog]) -> List<Loss> {
 }
 
 // `minutes` adds up the time of every call. `peak` is the most calls at once.
-// `needed` may be one more, since it takes a clear route to find that the callee is engaged.
+// `needed` may be more, since it takes a clear route to find that the callee is engaged, and a
+// later route is only clear with the reserve to spare.
 pub data Load { minutes: Int = 0, detour_minutes: Int = 0, peak: Int = 0, needed: Int = 0 }
 
-// Adds a try that found room beside `others` calls.
-fn Load.add(edit self, entry: Entry, is_detour: Bool, others: Int) {
-  @needed = max(@needed, others + 1)
+// Adds a try that found room beside `others` calls, and had to leave `reserved` circuits free.
+fn Load.add(edit self, entry: Entry, is_detour: Bool, others: Int, reserved: Int = 0) {
+  @needed = max(@needed, others + 1 + reserved)
   :talks_until(end) = entry.sequel else return
   @minutes += end - entry.minute
   if is_detour { @detour_minutes += end - entry.minute }
@@ -77,9 +84,9 @@ pub type Usage {
   pub readonly peak_minute: Int = morning,
 }
 
-pub fn Usage.of(logs: [DayLog]) -> Usage {
+pub fn Usage.of(logs: [DayLog], network: Network) -> Usage {
   var usage = Usage {}
-  for log in logs { usage.add_day(log) }
+  for log in logs { usage.add_day(log, network) }
   usage
 }
 
@@ -88,7 +95,7 @@ pub fn Usage.exchange(self, village: Village) -> Load { @exchanges[Int(village)]
 
 data Conversation { route: Route, end: Int }
 
-fn Usage.add_day(edit self, log: DayLog) {
+fn Usage.add_day(edit self, log: DayLog, network: Network) {
   var going_on = List<Conversation>(), closing = evening
   for entry in log.entries {
     route = match entry.attempt.outcome {
@@ -97,9 +104,11 @@ fn Usage.add_day(edit self, log: DayLog) {
     }
 
     going_on.retain(talk => talk.end > entry.minute)
+    is_later = first_choice_obstacle(entry) is not none
     for link in route.links {
       others = going_on.count(talk => talk.route.links.has(link))
-      @links[Int(link)].add(entry, route.is_detour(), others)
+      reserved = if is_later { network.reserve(link) } else { 0 }
+      @links[Int(link)].add(entry, route.is_detour(), others, reserved)
     }
 
     for stop in route.stops {

@@ -39,7 +39,7 @@ test "a detour counts on each of its links, and a call that has just ended count
     ],
   }
 
-  usage = Usage.of([busy, DayLog {}])
+  usage = Usage.of([busy, DayLog {}], mesh(2, 1))
   expect usage.link(:ab) == Load { minutes: 620, detour_minutes: 20, peak: 2, needed: 2 }
   expect usage.link(:bc) == Load { minutes: 20, detour_minutes: 20, peak: 1, needed: 1 }
   expect usage.link(:ac) == Load {}
@@ -52,7 +52,8 @@ test "a detour counts on each of its links, and a call that has just ended count
 test "the load on wires and exchanges agrees with a count made minute by minute" (seed: u16) {
   set_time_limit(120s)
   news = News { village: :coldwell, minute: 18 * 60, eagerness: 0.9 }
-  log = day.play(DayPlan { seed, news }, community_of(seed, 9), with_every_detour(mesh(2, 2)))
+  network = with_every_detour(mesh(2, 2))
+  log = day.play(DayPlan { seed, news }, community_of(seed, 9), network)
   var on_link = Map<(Link, Int), Int>(), at_stop = Map<(Village, Int), Int>(), closing = 19 * 60
   for entry in log.entries {
     :connected(route) = entry.attempt.outcome else continue
@@ -64,7 +65,7 @@ test "the load on wires and exchanges agrees with a count made minute by minute"
     }
   }
 
-  usage = Usage.of([log])
+  usage = Usage.of([log], network)
   expect usage.open_minutes == closing - 8 * 60
   for link in Link.all {
     counts = minutes_until(closing).map(minute => on_link.get((link, minute)) else 0)
@@ -82,5 +83,5 @@ fn minutes_until(closing: Int) -> List<Int> { List.filled_by(closing - 8 * 60, a
 
 test "a day stays open until its longest call ends, even if a later one is over sooner" {
   log = DayLog { entries: [connected_call("AB", 1130, 1160), connected_call("CD", 1140, 1145)] }
-  expect Usage.of([log]).open_minutes == 1160 - 8 * 60
+  expect Usage.of([log], mesh(1, 1)).open_minutes == 1160 - 8 * 60
 }
