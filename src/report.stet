@@ -15,7 +15,7 @@ pub fn page(month: MonthResult) -> Text {
   sections: List<Text> = [
     "--- Report for {month.forecast.month.title} ---\n" + calls(month) + worst_loss(losses),
     second_choices(month),
-    wires(month.network, usage, losses) + missing_wires(losses),
+    wires(month.network, usage, losses) + missing_wires(losses) + turned_away(month.days),
     exchanges(month.network, usage, losses),
     subscribers(month),
     accounts(month),
@@ -100,6 +100,13 @@ fn missing_wires(losses: [Loss]) -> Text {
 
   if missing.is_empty() { return "" }
   wrapped("Lost for want of a wire or a route: {missing.join(", ")}.", indent: 2)
+}
+
+fn turned_away(days: [DayLog]) -> Text {
+  times = tally.turned_away(days)
+  counts = Link.all.filter_map(link => "{link.title()} {try times.get(link)}")
+  if counts.is_empty() { return "" }
+  wrapped("Turned away by reserves: {counts.join(", ")}.", indent: 2)
 }
 
 fn exchanges(network: Network, usage: Usage, losses: [Loss]) -> Text {

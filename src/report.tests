@@ -5,7 +5,7 @@ import ./helpers {
   blocked_by, community_of, connected_call, lost_call, mesh, route_of, with_every_detour,
   with_reserves,
 }
-import ./switchboard { Attempt, Outcome }
+import ./switchboard { Attempt, BlockedRoute, Outcome }
 import ./word_of_mouth { Changes, Joiner }
 
 fn small_month() -> MonthResult {
@@ -71,6 +71,23 @@ test "the report shows lost calls, idle wires and who joined because of whom" {
 
     Rent $120 + tolls $1 - wages $160 - upkeep $16 = -$55. Cash: $7.
     """
+}
+
+test "below the missing wires, a reserve is counted each time that it's named" {
+  blocked: List<BlockedRoute> = [
+    blocked_by("EA", :circuits_busy(:ae)),
+    blocked_by("EFA", :circuits_reserved(:ef)),
+    blocked_by("EFBA", :circuits_reserved(:ef)),
+    blocked_by("EBA", :circuits_reserved(:ab)),
+  ]
+
+  var month = small_month(), saved = connected_call("ECA", 900, 910)
+  saved.attempt.blocked = blocked[..2]
+  month.days[0].entries.push(saved)
+  month.days[2].entries.push(Entry { ..lost_call(blocked), sequel: :tries_again })
+  expect page(month).contains(
+    "Ashby-Dunmere 1.\nTurned away by reserves: Ashby-Bramley 1, Elmstead-Foxley 3.\n\nExchange"
+  )
 }
 
 test "grumblers are mentioned if there's even one" {

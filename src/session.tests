@@ -154,6 +154,36 @@ test "with all, each strung wire that's covered reserves as much of the count as
   }
 }
 
+fn with_hub(seed: Int) -> Session {
+  var session = Session.new(seed)
+  for village in ["a", "b", "d", "e", "f"] { _ = session.answer("wire c {village} 2") }
+  _ = session.answer("route all all via c")
+  session
+}
+
+fn with_second_choices() -> Session {
+  var session = with_hub(1)
+  for ends in ["a b", "b d", "d e", "c d"] { _ = session.answer("wire {ends}") }
+  _ = session.answer("route all all via c or b or d")
+  session
+}
+
+test "the calls and the report name the reserves that turned tries away" {
+  var session = with_second_choices()
+  expect session.answer_all(["reserve all all", "run"]).contains("""
+    Dunmere-Elmstead          1     1   93%       0%     1
+    Turned away by reserves: Ashby-Bramley 7, Bramley-Coldwell 2, Bramley-Dunmere
+      27, Dunmere-Elmstead 5.
+    """)
+  expect session.answer("calls gossip lost").contains("A-B-C: Ashby-Bramley circuits reserved\n")
+}
+
+test "reserves change nothing where every call has one wired route" {
+  var reserved = with_hub(3), plain = with_hub(3)
+  expect reserved.answer("reserve c all 2").starts_with("Set the reserve on 5 wires.")
+  expect reserved.answer_all(["run", "run"]) == plain.answer_all(["run", "run"])
+}
+
 test "a month is told with its highlights, and then its report" {
   var session = Session.new(1)
   played = session.answer("run")

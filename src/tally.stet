@@ -61,6 +61,20 @@ pub fn losses(logs: [DayLog]) -> List<Loss> {
   lost.map((obstacle, total) => Loss { obstacle, calls: total }).sorted_by(loss => -loss.calls)
 }
 
+// How many times the logs name each wire's reserve, whatever became of the call.
+pub fn turned_away(logs: [DayLog]) -> Map<Link, Int> {
+  var times = Map<Link, Int>()
+  for log in logs {
+    for entry in log.entries {
+      for blocked in entry.attempt.blocked {
+        if blocked.obstacle is :circuits_reserved(link) { times.increment(link) }
+      }
+    }
+  }
+
+  times
+}
+
 // `minutes` adds up the time of every call. `peak` is the most calls at once.
 // `needed` may be more, since it takes a clear route to find that the callee is engaged, and a
 // later route is only clear with the reserve to spare.
