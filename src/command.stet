@@ -17,6 +17,7 @@ pub table Verb | example: Str             | meaning: Str {
   map          | "map"                    | "show the wires, the operators and the prices"
   run          | "run"                    | "play out the month"
   report       | "report"                 | "show last month's report again"
+  trial        | "trial"                  | "try last month's days on the network as it stands"
   calls        | "calls gossip"           | "list every call of the quiet, market or gossip day"
   help         | "help"                   | "show this list"
   quit         | "quit"                   | "leave the game"
@@ -29,6 +30,7 @@ pub type Command =
   | map
   | run
   | report
+  | trial
   | calls(DayKind, List<Filter>)
   | help
   | quit
@@ -87,6 +89,7 @@ fn parse_words(words: [Str]) -> Command? {
     (:map, []) => :map
     (:run, []) => :run
     (:report, []) => :report
+    (:trial, []) => :trial
     (:calls, [day, ..]) => :calls(parse_day(day), words[2..].map(parse_filter))
     (:help, _) => :help
     (:quit, []) => :quit

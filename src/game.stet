@@ -24,6 +24,7 @@ pub type Game {
 // All that happened in one month.
 pub data MonthResult {
   forecast: Forecast,
+  community: Community,  // As it was when the month began.
   network: Network,
   days: List<DayLog>,  // One for each DayKind.
   // The same days, had no exchange tried a second choice. It's none if no exchange had one.
@@ -35,6 +36,13 @@ pub data MonthResult {
 }
 
 pub fn MonthResult.day(self, kind: DayKind) -> read DayLog { @days[Int(kind)] }
+
+// The days that the month would have had on this network.
+pub fn MonthResult.days_on(self, network: Network) -> List<DayLog> {
+  claim were_played_on(result, network)
+
+  play_days(@forecast, @community, network)
+}
 
 pub fn Game.new(seed: Int) -> Game {
   var rng = random.new(seed)
@@ -92,8 +100,9 @@ pub fn Game.play_month(edit self) -> MonthResult {
 
   forecast = @months_left.remove(0)
   network = @company.network
-  days = @play_days(forecast, network)
-  replay = network.first_choices_only().map(plain => @play_days(forecast, plain))
+  community = @community
+  days = play_days(forecast, community, network)
+  replay = network.first_choices_only().map(plain => play_days(forecast, community, plain))
 
   accounts = @company.close_books(@community.subscribers.size, days.sum(tally.toll_calls))
   cash = @company.cash
@@ -104,6 +113,7 @@ pub fn Game.play_month(edit self) -> MonthResult {
 
   MonthResult {
     forecast,
+    community,
     network,
     days,
     replay,
@@ -118,8 +128,8 @@ spec fn were_played_on(days: [DayLog], network: Network) -> Bool {
   days.size == DayKind.all.size and every log in days { audit.passes(log.entries, network) }
 }
 
-fn Game.play_days(self, forecast: Forecast, network: Network) -> List<DayLog> {
+fn play_days(forecast: Forecast, community: Community, network: Network) -> List<DayLog> {
   claim were_played_on(result, network)
 
-  DayKind.all.map(kind => day.play(forecast.plan(kind), @community, network))
+  DayKind.all.map(kind => day.play(forecast.plan(kind), community, network))
 }

@@ -10,18 +10,29 @@ import ./tally { Fate, Load, Loss, Usage }
 import ./valley { Link, Village }
 
 pub fn page(month: MonthResult) -> Text {
-  usage = Usage.of(month.days, month.network)
   losses = tally.losses(month.days)
   sections: List<Text> = [
     "--- Report for {month.forecast.month.title} ---\n" + calls(month) + worst_loss(losses),
     second_choices(month),
-    wires(month.network, usage, losses) + missing_wires(losses) + turned_away(month.days),
-    exchanges(month.network, usage, losses),
+    wires_and_exchanges(month.network, month.days, losses),
     subscribers(month),
     accounts(month),
   ]
 
   sections.filter(section => not section.is_empty()).join("\n")
+}
+
+// `days` are the month's days, played again on `network`.
+pub fn trial(month: MonthResult, network: Network, days: [DayLog]) -> Text {
+  var rows: List<List<Text>> = [["Calls lost", "As played", "As it stands"]]
+  for kind in DayKind.all {
+    rows.push(["{kind.title}", lost_share(month.day(kind)), lost_share(days[Int(kind)])])
+  }
+
+  losses = tally.losses(days)
+  "{month.forecast.month.title}'s days again, on the network as it stands:\n"
+    + prose.columns(rows, numbers: 2)
+    + "{worst_loss(losses)}\n{wires_and_exchanges(network, days, losses)}"
 }
 
 fn calls(month: MonthResult) -> Text {
@@ -67,6 +78,12 @@ fn loses_more(one: DayLog, other: DayLog) -> Bool {
   lost = tally.count(one, :lost)
   other_lost = tally.count(other, :lost)
   lost > other_lost and lost * tally.calls(other) > other_lost * tally.calls(one)
+}
+
+fn wires_and_exchanges(network: Network, days: [DayLog], losses: [Loss]) -> Text {
+  usage = Usage.of(days, network)
+  remarks = missing_wires(losses) + turned_away(days)
+  "{wires(network, usage, losses)}{remarks}\n{exchanges(network, usage, losses)}"
 }
 
 fn wires(network: Network, usage: Usage, losses: [Loss]) -> Text {

@@ -17,6 +17,7 @@ fn small_month() -> MonthResult {
   crowded = lost_call([blocked_by("AB", :circuits_busy(:ab))])
   MonthResult {
     forecast: Game.new(1).forecast(),
+    community: Game.new(1).community,
     network,
     days: [
       DayLog { entries: [connected_call("AB", 500, 797), crowded, crowded] },

@@ -46,7 +46,7 @@ fn Session.obey(edit self, request: Command) -> Text {
     :order(order) => @follows_order(old self, order)
     :undo => @follows_undo(old self)
     :run => @follows_run(old self)
-    :report | :calls(_, _) | :routes | :map | :help => identical(self, old self)
+    :report | :trial | :calls(_, _) | :routes | :map | :help => identical(self, old self)
     :quit => @has_quit
   }
 
@@ -55,6 +55,7 @@ fn Session.obey(edit self, request: Command) -> Text {
     :undo => @undo()
     :run => @run_month()
     :report => report.page(@last_month else return too_early)
+    :trial => @trial()
     :calls(kind, filters) => daybook.calls(@last_month else return too_early, kind, filters)
     :routes => desk.routes(@game.company.network)
     :map => valley_map.page(@game.company) + "\n" + @briefing()
@@ -136,6 +137,12 @@ fn Session.run_month(edit self) -> Text {
   @last_month = month
   @before_orders.clear()
   "\n{daybook.highlights(month)}\n{report.page(month)}\n{@briefing()}"
+}
+
+fn Session.trial(self) -> Text {
+  month = @last_month else return too_early
+  network = @game.company.network
+  report.trial(month, network, month.days_on(network))
 }
 
 // What the coming month holds, or how the game ended.

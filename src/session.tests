@@ -50,7 +50,7 @@ test "undo takes back orders one at a time, but not once the month has been play
 
 test "the last month's report and calls can be read once it has been played" {
   var session = Session.new(1)
-  expect session.answer(each("report", "calls quiet")) == too_early
+  expect session.answer(each("report", "calls quiet", "trial")) == too_early
   played = session.answer("run")
   _ = session.answer("wire a c")
   expect played.contains(session.answer("report"))
@@ -182,6 +182,63 @@ test "reserves change nothing where every call has one wired route" {
   var reserved = with_hub(3), plain = with_hub(3)
   expect reserved.answer("reserve c all 2").starts_with("Set the reserve on 5 wires.")
   expect reserved.answer_all(["run", "run"]) == plain.answer_all(["run", "run"])
+}
+
+test "a trial sets the month as it was played beside the network as it stands" {
+  var session = with_second_choices()
+  _ = session.answer_all(["run", "reserve all all"])
+  expect session.answer("trial").lines()[..8] == [
+    "January's days again, on the network as it stands:",
+    "Calls lost  As played  As it stands",
+    "Quiet day    0 of 100      0 of 100",
+    "Market day   3 of 119      4 of 119",
+    "Gossip day  18 of 186     21 of 185",
+    "Chief cause of lost calls: no operator free at Coldwell (8 of 25).",
+    "",
+    "Wire               Circuits  Peak  Idle  Detours  Lost",
+  ]
+}
+
+test "a trial has this month's wires and routes, and leaves them to be taken back" {
+  var session = Session.new(2)
+  _ = session.answer_all(["wire a c 1", "run", "wire b c 2", "wire c e 2"])
+  var untried = copy session
+  _ = session.answer("route all all via c")
+  expect session.answer("trial").lines()[2..6] == [
+    "Quiet day   68 of 100     42 of 100",
+    "Market day  94 of 126     61 of 126",
+    "Gossip day  78 of 114     55 of 114",
+    "Chief cause of lost calls: no Dunmere-Foxley wire (31 of 158).",
+  ]
+  expect session.answer("undo") == "The order is taken back. The company has $621.\n"
+  expect session.answer_all(["report", "run"]) == untried.answer_all(["report", "run"])
+}
+
+// The chief cause, the wires and the exchanges of a report or a trial.
+fn findings(page: Str) -> List<Text> {
+  sections = page.split_text("\n\n").map(section => "{section.trim_end()}")
+  cause = sections[0].lines().last() else panic("a page isn't empty")
+  ["{cause}"] + sections.filter(section => section.words().first() is some("Wire" | "Exchange"))
+}
+
+test "a trial finds what the report would have, had the orders come a month sooner" {
+  var late = with_second_choices()
+  _ = late.answer("run")
+  var early = copy late
+  orders =
+    each("", "reserve all all;cut c d", "hire c;dismiss b;route a all none").split(';').list()
+  _ = late.answer("run") + late.answer_all(orders)
+  _ = early.answer_all(orders) + early.answer("run")
+
+  found = findings(late.answer("trial"))
+  expect found.size == 3 and found == findings(early.answer("report"))
+}
+
+test "a trial works once the game is over" {
+  var session = with_hub(1)
+  _ = session.answer(each("", "hire a 15"))
+  while session.game.ending() is none { _ = session.answer("run") }
+  expect findings(session.answer("trial")) == findings(session.answer("report"))
 }
 
 test "a month is told with its highlights, and then its report" {
