@@ -35,11 +35,28 @@ It reads and prints whole lines. `--seed N` plays the same valley again, so a ga
 | `hire C 2`, `dismiss C` | Changes an exchange's staff. An operator minds five calls at once |
 | `route A D via C or F E` | If A-D is busy, A tries A-C-D and then A-F-E-D. Either end can be `all` |
 | `route A D none` | Clears that list |
+| `reserve A C 2` | Keeps the wire's last two free circuits for first choices. The count defaults to 1, and 0 clears it. Either end can be `all` |
 | `undo` | Takes back this month's latest order |
-| `map`, `routes` | Shows the network and its prices, or the lists of alternatives |
+| `map`, `routes` | Shows the network and its prices, or the lists of alternatives and the reserves |
 | `run`, `report` | Plays the month, or shows its report again |
+| `trial` | Plays last month's days again on the network as it now stands |
 | `calls gossip lost A 14` | Lists the `quiet`, `market` or `gossip` day's calls. `lost`, `detours`, a village and an hour each narrow it |
 | `help`, `quit` | The help also has the costs and the rules |
+
+### When a reserve pays
+A call's first choice is its first fully wired route, even if that's a detour, and it may take any
+free circuit. A later route is clear only if each of its wires has more free circuits than its
+reserve. So detours get a wire while it's quiet, and are kept off it as it fills.
+
+That pays on a mesh, where the report says that detours helped on market day and made the gossip
+worse. Try a reserve of 1 on wires with several circuits. Reserving all of a wire's circuits shuts
+later routes out even on a quiet day, and on a plain hub, where no call has a second choice, a
+reserve does nothing.
+
+To find out without spending a month, give your orders and type `trial`. It has last month's market,
+news and starting subscribers, and sets the calls lost beside those that you really lost. Then it
+shows the wires and exchanges as the report would have. It's free and changes nothing, so you can
+still `undo` what didn't pay.
 
 ## What's proved
 Each proof is about a day, a month or a command that finishes. Indexes and arithmetic that aren't

@@ -2,7 +2,7 @@
 import ./almanac { Stir }
 import ./day { DayPlan, News }
 import ./game { Game }
-import ./helpers { community_of, mesh, with_every_detour }
+import ./helpers { community_of, mesh, with_every_detour, with_reserves }
 import ./network { Network }
 import ./tally
 import ./valley { Link }
@@ -12,18 +12,29 @@ fn calls_lost(plan: DayPlan, network: Network) -> Int {
   tally.count(day.play(plan, community_of(Int(plan.seed), 1), network), :lost)
 }
 
+fn scandal_day(seed: u64) -> DayPlan {
+  DayPlan { seed, news: News { village: :ashby, minute: 600, eagerness: Stir.scandal.eagerness } }
+}
+
 test "the same detours help on a quiet day, and make a scandal worse" {
   seed = u64(each(1..=3))
   direct = mesh(2, 9)
   helpful = with_every_detour(direct)
   quiet = DayPlan { seed }
-  scandal = DayPlan {
-    seed,
-    news: News { village: :ashby, minute: 600, eagerness: Stir.scandal.eagerness },
-  }
-
+  scandal = scandal_day(seed)
   expect calls_lost(quiet, helpful) < calls_lost(quiet, direct)
   expect calls_lost(scandal, helpful) > calls_lost(scandal, direct)
+}
+
+test "a reserve of one keeps the detours' help on market day, without their harm in a scandal" {
+  seed = u64(each(1..=3))
+  direct = mesh(4, 9)
+  helpful = with_every_detour(direct)
+  reserved = with_reserves(helpful, _ => 1)
+  market = DayPlan { seed, market: :ashby }
+  scandal = scandal_day(seed)
+  expect calls_lost(market, reserved) < calls_lost(market, direct)
+  expect calls_lost(scandal, reserved) < calls_lost(scandal, direct) < calls_lost(scandal, helpful)
 }
 
 // Starts with a hub at Coldwell. A diligent player then spends each month's money on what lost

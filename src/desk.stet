@@ -20,6 +20,15 @@ pub fn help() -> Text {
     An operator minds {calls_per_operator} calls at once. Each exchange in the middle makes the line
     fainter and the call {day.minutes_per_extra_exchange} minutes longer.
 
+    A call's first choice is its first wired route, and may take any free circuit.
+    A later route has to leave each wire's reserve free. "reserve A C 0" clears a
+    reserve, and "all" can stand for either end. A reserve pays where detours help
+    on market day but make the gossip worse: try 1 on wires with several circuits.
+    It does nothing where no call has a second choice.
+
+    A trial is free and changes nothing. It has last month's market, news and
+    subscribers, so you can give orders, type "trial", and "undo" what doesn't pay.
+
     Poles cost ${company.poles_per_mile} a mile. Each circuit costs ${company.circuit_per_mile} a mile, then ${company.upkeep_per_mile} a mile a month.
     An operator costs ${company.training} to train, and ${company.wage} a month. A subscriber pays ${company.rent} a month,
     and every {company.calls_per_toll_dollar} calls between villages on the sample days earn $1.
