@@ -79,6 +79,11 @@ pub fn Game.play_month(edit self) -> MonthResult {
     result.replay is none
   }
 
+  // The month keeps all that a trial needs to play just the same days again.
+  claim identical(result.community, old @community)
+    and identical(result.forecast, (old self).forecast())
+  claim identical(result.days_on(result.network), result.days)
+
   // Every day's calls earn tolls, and the replay's earn none.
   claim result.accounts.tolls
     == result.days.sum(log => calls_between_villages(log)) / company.calls_per_toll_dollar

@@ -19,6 +19,11 @@ pub type Session {
   last_month: MonthResult? = none,
   pub readonly has_quit: Bool = false,
 }
+  // With no orders standing since `run`, a trial has the report's network and the report's days.
+  claim if @last_month is some(month) {
+    identical((@before_orders.first() else @game.company).network, month.network)
+      and identical(month.days_on(month.network), month.days)
+  }
 
 pub fn Session.new(seed: Int) -> Session { Session { seed, game: Game.new(seed) } }
 
@@ -140,6 +145,21 @@ fn Session.run_month(edit self) -> Text {
 }
 
 fn Session.trial(self) -> Text {
+  // What's shown is last month, played on the network as it stands.
+  claim before report.trial(played, tried, days) {
+    @last_month is some(last)
+      and identical(played, last)
+      and identical(tried, @game.company.network)
+      and identical(days, played.days_on(tried))
+  }
+
+  // With no orders since `run`, that's just what the report was made from.
+  claim before report.trial(played, tried, days) {
+    if @before_orders.is_empty() {
+      identical(tried, played.network) and identical(days, played.days)
+    }
+  }
+
   month = @last_month else return too_early
   network = @game.company.network
   report.trial(month, network, month.days_on(network))

@@ -191,7 +191,9 @@ fn Switchboard.try_routes(self, routes: [Route], callee: Person) -> Attempt {
   claim if result.outcome is not :lost { (result.outcome is :engaged(_)) == @is_talking(callee) }
 
   var blocked = List<BlockedRoute>(), is_later = false
-  for route in routes {
+  for at, route in routes {
+    invariant is_later == is_later_route(@network, routes, at)
+
     obstacle = @obstacle(route, is_later) else {
       outcome: Outcome = if @is_talking(callee) { :engaged(route) } else { :connected(route) }
       return Attempt { blocked, outcome }
@@ -204,6 +206,10 @@ fn Switchboard.try_routes(self, routes: [Route], callee: Person) -> Attempt {
   Attempt { blocked, outcome: :lost }
 }
 
+spec fn has_wired_route(network: Network, passed_over: [BlockedRoute]) -> Bool {
+  passed_over.any(blocked => blocked.route.links.all(link => network.circuits(link) > 0))
+}
+
 pub fn Switchboard.place(edit self, caller: Person, callee: Person) -> Attempt {
   require caller != callee, not @is_talking(caller)
   claim was_fairly_tried(old @network, old @calls, caller, callee, result)
@@ -213,6 +219,18 @@ pub fn Switchboard.place(edit self, caller: Person, callee: Person) -> Attempt {
     :connected(route) => @calls == old @calls + [Call { caller, callee, route }]
     :engaged(_) => (old self).is_talking(callee) and identical(self, old self)
     :lost => result.blocked.size > 0 and identical(self, old self)
+  }
+
+  // A call on a later route leaves every wire that it takes with at least its reserve free.
+  claim if result.outcome is :connected(route) and has_wired_route(@network, result.blocked) {
+    every link in route.links {
+      @network.circuits(link) - calls_over(@calls, link) >= @network.reserve(link)
+    }
+  }
+
+  // No reserve blocks a first choice.
+  claim every at, blocked in result.blocked {
+    if blocked.obstacle is :circuits_reserved(_) { has_wired_route(@network, result.blocked[..at]) }
   }
 
   // Nobody is put through to the wrong village.
