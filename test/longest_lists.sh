@@ -12,7 +12,7 @@ ways() {
   done
 }
 
-{
+until_december() {
   printf 'wire c %s 2\n' a b d e f
   echo 'route all all via c'
   for village in a b d e f a b d e f a; do
@@ -20,9 +20,9 @@ ways() {
   done
   printf 'wire %s\n' 'a b' 'b d' 'd e' 'e f' 'f a'
   echo "route all all via $(ways '')"
-  echo run
-  echo 'calls gossip lost'
-} | "$PROGRAM" --seed 1 > out
+}
+
+{ until_december; printf '%s\n' run 'calls gossip lost'; } | "$PROGRAM" --seed 1 > out
 
 grep -q '^=== The year is out ===$' out
 grep -q '^What if each exchange had tried only its first wired route' out
@@ -34,3 +34,12 @@ local_calls=$(grep -c '^ *[A-F]: no operator' lost || true)
 test "$calls" -gt 100
 test "$(grep -cE '^ +[A-F](-[A-F])+: .*(wire|busy|no operator)' lost)" = $((65 * (calls - local_calls)))
 if grep '^  *[A-F-]*\([A-F]\)[A-F-]*\1' lost; then exit 1; fi
+
+# With reserves, the report and a trial each count every time that the logs name one.
+{
+  until_december
+  printf '%s\n' 'reserve all all' run 'calls quiet' 'calls market' 'calls gossip' trial
+} | "$PROGRAM" --seed 1 > reserved
+
+named=$(grep -c 'Ashby-Bramley circuits reserved' reserved)
+test "$(grep -c "^Turned away by reserves: Ashby-Bramley $named," reserved)" = 2
