@@ -1,7 +1,11 @@
 # Notes
 
 ## Open questions
-None.
+- **Is an unused wire "never needed" if taking it down would give some call a new first choice?**
+  Yes, since each try is judged beside the calls that were really going on. But a new first choice
+  ignores reserves, so it can crowd out a try that had been clear. For example, with seed 1, wire
+  A-B, B-D, A-C and C-D, then `route a d via b or c`, `dismiss b`, `reserve all all` and `run`, and
+  then `cut a b` and `trial`. The alternative is to count such a wire's last circuit as needed.
 
 ## Rules that must always hold
 1. A call holds one circuit on every link of its route, and releases them all when it ends.
@@ -23,7 +27,7 @@ None.
   if two months running close in debt, and that's bankruptcy even in December.
 - A game isn't saved. The same seed and the same commands play the same game again.
 - Detours are tried even when there's no direct wire, so a young network can work through a hub.
-- Operators limit how many calls an exchange carries at once, including those that only pass through.
+- Operators limit how many calls an exchange carries at once, even those that only pass through.
 - Calls both ways share a link's circuits, but a list of alternatives is for calls one way.
 - `route` replaces each list that it covers. With `all`, an alternative is left out of the lists for
   calls that begin or end on it, so `route all all via C` clears the lists to and from Coldwell.

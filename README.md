@@ -70,13 +70,17 @@ proved are checked at run time.
 - No route visits an exchange twice, and a connected call reaches the callee's village.
 - Operators try the direct line, then their list in order, and take the first clear route.
 - For each route that they pass over, they record something that really blocked it: a missing wire
-  before operators, and operators before circuits. A call is lost only if every route was blocked,
-  and is engaged only if the callee is on a call.
+  before operators, operators before circuits, and only then the first reserve along it. A call is
+  lost only if every route was blocked, and is engaged only if the callee is on a call.
+- A call on a later route leaves each of its wires with at least its reserve free, and no reserve
+  blocks a first choice.
 
 **Orders**
-- An accepted order is charged at its price, changes the circuits, operators or lists that it names,
-  and leaves the rest of the network alone. Nothing is built for free, and no order starts or
-  deepens a debt. The prices themselves are only tested.
+- An accepted order is charged at its price, changes the circuits, reserves, operators or lists that
+  it names, and leaves the rest of the network alone. Nothing is built for free, and no order starts
+  or deepens a debt. The prices themselves are only tested.
+- No wire reserves more circuits than it has. A cut lowers a reserve only as far as the circuits
+  that remain, and stringing leaves it alone. Which wires `reserve` covers with `all` is only tested.
 - A refused order changes nothing. Once an order has been understood, it's refused only for want of
   money, circuits or operators, or because the game is over.
 - An accepted `route … via` sets the lists of just the calls that it names. Each has the
@@ -85,12 +89,15 @@ proved are checked at run time.
   which lines are accepted are only tested.
 - `undo` puts the company back as it was before the latest order, and can't reach past a `run`.
 - Orders and `undo` leave the subscribers, the calendar and the last report alone. `map`, `routes`,
-  `report`, `calls` and `help` change nothing.
+  `report`, `trial`, `calls` and `help` change nothing.
 
 **Months**
 - The three days are played on the player's network. The replay is played on one with the same wires
   and operators, in which each call has just its first wired route. It's skipped only if no call
   has a second.
+- A trial's days have last month's market, news and starting subscribers, and the network as it
+  stands. With no orders since `run`, they're exactly the days that the report was made from.
+  Turning days into figures is only tested.
 - Tolls come from all three days' connected calls between villages, and the cash changes by the
   month's profit. The rent, wages and upkeep, and adding them up, are only tested.
 - Whoever joins is credited to at least one friend. Those friends already had telephones, and lost
@@ -109,6 +116,8 @@ proved are checked at run time.
 - Reading the other commands, and handing on the command that was read. Generated orders are
   checked against a ledger kept on paper, and generated `route` commands against a plain table.
 - The report's figures, and everything that's printed. Generated days are played again without all
-  that the report calls "never needed", and have to go the same way.
+  that the report calls "never needed", and have to go the same way. With reserves, that's tried on
+  one wire at a time, down to its last circuit, and cutting any more has to change a try.
 - The forecasts, the chance of persuading a friend, and the endings.
-- The balance: detours help on a quiet day and hurt in a scandal, and following the reports pays.
+- The balance: detours help on a quiet day and hurt in a scandal, a reserve keeps their help on
+  market day without that harm, and following the reports pays.
