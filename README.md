@@ -80,7 +80,8 @@ proved are checked at run time.
   it names, and leaves the rest of the network alone. Nothing is built for free, and no order starts
   or deepens a debt. The prices themselves are only tested.
 - No wire reserves more circuits than it has. A cut lowers a reserve only as far as the circuits
-  that remain, and stringing leaves it alone. Which wires `reserve` covers with `all` is only tested.
+  that remain, and stringing leaves it alone. Which wires `reserve` covers with `all` is only
+  tested.
 - A refused order changes nothing. Once an order has been understood, it's refused only for want of
   money, circuits or operators, or because the game is over.
 - An accepted `route … via` sets the lists of just the calls that it names. Each has the
