@@ -1,11 +1,13 @@
 # Notes
 
 ## Open questions
-- **Is an unused wire "never needed" if taking it down would give some call a new first choice?**
-  Yes, since each try is judged beside the calls that were really going on. But a new first choice
-  ignores reserves, so it can crowd out a try that had been clear. For example, with seed 1, wire
-  A-B, B-D, A-C and C-D, then `route a d via b or c`, `dismiss b`, `reserve all all` and `run`, and
-  then `cut a b` and `trial`. The alternative is to count such a wire's last circuit as needed.
+- **Who pays for the poles when the order that put them up is taken back?** The next order that
+  strings that wire. After `wire a c` ($80) and `wire a c` ($60), `undo 1` returns $80, and the
+  order that's left now costs $80, so the cash rises by $60. Returning it all would make poles free.
+  The alternative is to refuse such an `undo`.
+- **What if a later order can't stand without the one that's taken back?** The `undo` is refused,
+  and names the first such order. After `wire a c 2` and then `reserve a c 2` or `cut a c`, order 2
+  has to go before order 1. For a reserve, the alternative is to lower it, as a cut does.
 
 ## Rules that must always hold
 1. A call holds one circuit on every link of its route, and releases them all when it ends.
@@ -21,6 +23,9 @@
 9. No wire reserves more circuits than it has.
 10. A trial changes nothing that any later command prints. With no orders since `run`, it gives the
     report's figures.
+11. Taking back all of a month's orders leaves the company just as the month began, whichever went
+    first.
+12. `orders` lists just the orders that were accepted this month and haven't been taken back.
 
 ## Other rules
 - The game ends after twelve months, with a verdict on how many households subscribe. It ends early
@@ -37,6 +42,10 @@
 - Reserving more than a wire has is refused. With `all`, each strung wire that's covered reserves
   the count, or all its circuits if it has fewer.
 - A cut lowers a reserve only as far as the circuits that remain. Stringing never raises one.
+- After `undo 2`, the company is as if only the other orders had been typed. So a later `reserve`
+  with `all` covers the wires that it would then have found, and a later `wire` pays for poles just
+  if it would then have had to. `orders` shows the new cost, and if the company couldn't have met
+  it, the `undo` is refused.
 - An exchange's last operator can be dismissed, and then it carries no calls. The briefing and
   `routes` warn of that, as they do of calls that have no wired route.
 - A call within one village needs an operator and no wire, and earns no toll.
@@ -62,6 +71,8 @@
 - "Never needed" is the most that could go while every try that found its route clear still would.
   A try on a later route needs the wire's reserve as well as its own circuit, and it takes a clear
   route to find a callee engaged. So more can be needed than the peak.
+- For "never needed", each try is judged beside the calls that were really going on. So an unused
+  wire is never needed, even if taking it down would give some call a new first choice.
 - The gossip day's busiest moment is the first time in the whole day that the most circuits were in
   use, which can be before the news breaks.
 - A trial has last month's market and news, and the subscribers that it began with. It's free, and
