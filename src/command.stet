@@ -12,6 +12,7 @@ pub table Verb | example: Str             | meaning: Str {
   dismiss      | "dismiss C [2]"          | "let operators go"
   route        | "route A D via C or F E" | "if A-D is busy, A tries A-C-D, and then A-F-E-D"
   reserve      | "reserve A C [2]"        | "keep a wire's last free circuits for first choices"
+  orders       | "orders"                 | "list this month's orders, and what they cost"
   undo         | "undo"                   | "take back this month's latest order, and its cost"
   routes       | "routes"                 | "list every exchange's alternatives"
   map          | "map"                    | "show the wires, the operators and the prices"
@@ -25,6 +26,7 @@ pub table Verb | example: Str             | meaning: Str {
 
 pub type Command =
   | order(Order)
+  | orders
   | undo
   | routes
   | map
@@ -84,6 +86,7 @@ fn parse_words(words: [Str]) -> Command? {
       :order(:route(detour_lists(parse_ends(from, to), parse_alternatives(words[4..]))))
     (:reserve, [a, b]) => :order(parse_reserve_order(a, b, "1"))
     (:reserve, [a, b, count]) => :order(parse_reserve_order(a, b, count))
+    (:orders, []) => :orders
     (:undo, []) => :undo
     (:routes, []) => :routes
     (:map, []) => :map

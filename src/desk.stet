@@ -4,6 +4,7 @@ import ./command { Mistake, Verb }
 import ./company { Company, Order, Refusal }
 import ./day
 import ./network { Network, calls_per_operator }
+import ./order_book { StandingOrder }
 import ./prose { dollars, wrapped }
 import ./route { Route }
 import ./valley { Link, Village }
@@ -92,6 +93,18 @@ fn quoted(typed: Str) -> Text { "\"{printf.replace_control_chars(typed)}\"" }
 
 fn titles(villages: [Village], separator: Str) -> Text {
   villages.map(village => village.title).join(separator)
+}
+
+pub fn orders(book: [StandingOrder]) -> Text {
+  if book.is_empty() { return "No orders stand this month.\n" }
+  var page = ""
+  for at, standing in book {
+    words = standing.typed.words().list().join(" ")
+    bill = if standing.cost() > 0 { " ({dollars(standing.cost())})" } else { "" }
+    page += wrapped("{at + 1}. {words}{bill}", indent: 2)
+  }
+
+  page
 }
 
 pub fn routes(network: Network) -> Text {

@@ -4,6 +4,7 @@ import ./company { Company, Order, is_carried_out }
 import ./daybook
 import ./desk
 import ./game { Ending, Game, MonthResult }
+import ./order_book { StandingOrder }
 import ./people { population }
 import ./prose { dollars, wrapped }
 import ./report
@@ -15,13 +16,13 @@ const game_over = "The game is over. You can still look around, or type \"quit\"
 pub type Session {
   seed: Int,
   game: Game,
-  before_orders: List<Company> = [],  // The company as it was before each of this month's orders.
+  orders: List<StandingOrder> = [],  // This month's, oldest first.
   last_month: MonthResult? = none,
   pub readonly has_quit: Bool = false,
 }
   // With no orders standing since `run`, a trial has the report's network and the report's days.
   claim if @last_month is some(month) {
-    identical((@before_orders.first() else @game.company).network, month.network)
+    identical((@orders.first()?.before else @game.company).network, month.network)
       and identical(month.days_on(month.network), month.days)
   }
 
@@ -43,20 +44,21 @@ pub fn Session.opening(self) -> Text {
 
 pub fn Session.answer(edit self, line: Str) -> Text {
   parsed = command.parse(line) catch mistake { return desk.correction(mistake) }
-  if parsed is some(request) { @obey(request) } else { "" }
+  if parsed is some(request) { @obey(request, line) } else { "" }
 }
 
-fn Session.obey(edit self, request: Command) -> Text {
+fn Session.obey(edit self, request: Command, line: Str) -> Text {
   claim match request {
-    :order(order) => @follows_order(old self, order)
+    :order(order) => @follows_order(old self, order, line)
     :undo => @follows_undo(old self)
     :run => @follows_run(old self)
-    :report | :trial | :calls(_, _) | :routes | :map | :help => identical(self, old self)
+    :orders | :report | :trial | :calls(_, _) | :routes | :map | :help => identical(self, old self)
     :quit => @has_quit
   }
 
   match request {
-    :order(order) => @give_order(order)
+    :order(order) => @give_order(order, line)
+    :orders => desk.orders(@orders)
     :undo => @undo()
     :run => @run_month()
     :report => report.page(@last_month else return too_early)
@@ -74,7 +76,7 @@ fn Session.obey(edit self, request: Command) -> Text {
 
 // An order that's possible is carried out, paid for and can be taken back. Any other changes
 // nothing at all.
-spec fn Session.follows_order(self, before: Session, order: Order) -> Bool {
+spec fn Session.follows_order(self, before: Session, order: Order, line: Str) -> Bool {
   was = before.game.company
   if before.game.ending() is not none or not was.can_carry_out(order) {
     return identical(self, before)
@@ -82,24 +84,24 @@ spec fn Session.follows_order(self, before: Session, order: Order) -> Bool {
 
   is_carried_out(order, was.network, @game.company.network)
     and @game.company.cash == was.cash - was.price(order)
-    and identical(@before_orders, before.before_orders + [was])
+    and identical(@orders, before.orders + [StandingOrder { typed: line, order, before: was }])
     and @differs_only_in_orders(before)
 }
 
 spec fn Session.differs_only_in_orders(self, other: Session) -> Bool {
   @game.differs_only_in_company(other.game)
-    and identical(self, Session { ..other, game: @game, before_orders: @before_orders })
+    and identical(self, Session { ..other, game: @game, orders: @orders })
 }
 
-fn Session.give_order(edit self, order: Order) -> Text {
-  claim @follows_order(old self, order)
+fn Session.give_order(edit self, order: Order, line: Str) -> Text {
+  claim @follows_order(old self, order, line)
 
   if @game.ending() is not none { return game_over }
   before = @game.company
   edit firm = @game.company
   price = firm.price(order)
   firm.carry_out(order) catch reason { return desk.refusal(reason) }
-  @before_orders.push(before)
+  @orders.push(StandingOrder { typed: line, order, before })
   bill = if price > 0 {
     "That cost {dollars(price)}, which leaves {dollars(firm.cash)}.\n"
   } else {
@@ -110,16 +112,17 @@ fn Session.give_order(edit self, order: Order) -> Text {
 }
 
 spec fn Session.follows_undo(self, before: Session) -> Bool {
-  if before.before_orders.is_empty() { return identical(self, before) }
-  identical(before.before_orders, @before_orders + [@game.company])
+  latest = before.orders.last() else return identical(self, before)
+  identical(before.orders, @orders + [latest])
+    and identical(@game.company, latest.before)
     and @differs_only_in_orders(before)
 }
 
 fn Session.undo(edit self) -> Text {
   claim @follows_undo(old self)
 
-  before = @before_orders.pop() else return "There's no order this month to take back.\n"
-  @game.company = before
+  latest = @orders.pop() else return "There's no order this month to take back.\n"
+  @game.company = latest.before
   "The order is taken back. The company has {dollars(@game.company.cash)}.\n"
 }
 
@@ -131,7 +134,7 @@ spec fn Session.follows_run(self, before: Session) -> Bool {
   @game.company.cash == before.game.company.cash + month.accounts.profit()
     and identical(@game.company.network, before.game.company.network)
     and month.changes.lead_from(before.game.community.subscribers, @game.community.subscribers)
-    and @before_orders.is_empty()
+    and @orders.is_empty()
 }
 
 fn Session.run_month(edit self) -> Text {
@@ -140,7 +143,7 @@ fn Session.run_month(edit self) -> Text {
   if @game.ending() is not none { return game_over }
   month = @game.play_month()
   @last_month = month
-  @before_orders.clear()
+  @orders.clear()
   "\n{daybook.highlights(month)}\n{report.page(month)}\n{@briefing()}"
 }
 
@@ -155,7 +158,7 @@ fn Session.trial(self) -> Text {
 
   // With no orders since `run`, that's just what the report was made from.
   claim before report.trial(played, tried, days) {
-    if @before_orders.is_empty() {
+    if @orders.is_empty() {
       identical(tried, played.network) and identical(days, played.days)
     }
   }

@@ -31,7 +31,7 @@ test "a line that's refused is explained, and changes nothing" {
     "reserve a c 9223372036854775807",
   )
   expect session.answer(line).ends_with("\n")
-  expect session.game.company == Game.new(1).company and session.before_orders.is_empty()
+  expect session.game.company == Game.new(1).company and session.orders.is_empty()
 }
 
 test "undo takes back orders one at a time, but not once the month has been played" {
@@ -98,6 +98,41 @@ fn Session.answer_all(edit self, lines: [Str]) -> Text {
   var replies = ""
   for line in lines { replies += @answer(line) }
   replies
+}
+
+test "orders lists what was accepted, with its cost, and changes nothing" {
+  var session = Session.new(1)
+  expect session.answer("orders") == "No orders stand this month.\n"
+  _ = session.answer_all([
+    "wire A C 2", "wire B C 2", "  hire   Coldwell ", "wire a e 40", "route A B via C",
+  ])
+  unlisted = copy session
+  expect session.answer("orders").lines() == [
+    "1. wire A C 2 ($140)",
+    "2. wire B C 2 ($105)",
+    "3. hire Coldwell ($20)",
+    "4. route A B via C",
+  ]
+  expect session.answer("orders all") == "Write it like this: orders\n"
+  expect session.orders == unlisted.orders and session.game.company == unlisted.game.company
+
+  _ = session.answer_all(["undo", "undo", "undo"])
+  expect session.answer("orders") == "1. wire A C 2 ($140)\n"
+  _ = session.answer("run")
+  expect session.answer("orders") == "No orders stand this month.\n"
+}
+
+test "an order is listed with its own capitals and commas, and wraps as a route does" {
+  var session = Session.new(1)
+  _ = session.answer("\tHIRE\tc \t+02\r")
+  _ = session.answer(
+    "route Ashby Dunmere via Coldwell,Bramley ,  Foxley Elmstead, or Bramley Coldwell or Foxley"
+  )
+  expect session.answer("orders").lines() == [
+    "1. HIRE c +02 ($40)",
+    "2. route Ashby Dunmere via Coldwell,Bramley , Foxley Elmstead, or Bramley",
+    "  Coldwell or Foxley",
+  ]
 }
 
 test "a reserve is confirmed, listed before the warnings, taken back and cleared" {
