@@ -13,7 +13,7 @@ pub table Verb | example: Str             | meaning: Str {
   route        | "route A D via C or F E" | "if A-D is busy, A tries A-C-D, and then A-F-E-D"
   reserve      | "reserve A C [2]"        | "keep a wire's last free circuits for first choices"
   orders       | "orders"                 | "list this month's orders, and what they cost"
-  undo         | "undo"                   | "take back this month's latest order, and its cost"
+  undo         | "undo [2]"               | "take back the latest order, or order 2, and its cost"
   routes       | "routes"                 | "list every exchange's alternatives"
   map          | "map"                    | "show the wires, the operators and the prices"
   run          | "run"                    | "play out the month"
@@ -27,7 +27,7 @@ pub table Verb | example: Str             | meaning: Str {
 pub type Command =
   | order(Order)
   | orders
-  | undo
+  | undo(Count?)  // With no number, it's for the latest order.
   | routes
   | map
   | run
@@ -87,7 +87,8 @@ fn parse_words(words: [Str]) -> Command? {
     (:reserve, [a, b]) => :order(parse_reserve_order(a, b, "1"))
     (:reserve, [a, b, count]) => :order(parse_reserve_order(a, b, count))
     (:orders, []) => :orders
-    (:undo, []) => :undo
+    (:undo, []) => :undo(none)
+    (:undo, [number]) => :undo(parse_count(number))
     (:routes, []) => :routes
     (:map, []) => :map
     (:run, []) => :run

@@ -14,6 +14,8 @@ test parse {
   "reserve a c 0"                 => :order(:reserve(:ac, 0))
   "reserve all c"                 => :order(:reserve_up_to([:ac, :bc, :cd, :ce, :cf], 1))
   "calls market lost detours f 9" => :calls(:market, [:lost, :detours, :village(:foxley), :hour(9)])
+  "undo"                          => :undo(none)
+  "undo 2"                        => :undo(2)
   "run"                           => :run
 }
 

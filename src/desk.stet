@@ -4,7 +4,7 @@ import ./command { Mistake, Verb }
 import ./company { Company, Order, Refusal }
 import ./day
 import ./network { Network, calls_per_operator }
-import ./order_book { StandingOrder }
+import ./order_book { Dependent, StandingOrder }
 import ./prose { dollars, wrapped }
 import ./route { Route }
 import ./valley { Link, Village }
@@ -72,6 +72,19 @@ pub fn refusal(reason: Refusal) -> Text {
     :too_few_to_reserve(link, count) =>
       "You can't reserve that many: {link.title()} has {prose.circuits(count)}."
   })
+}
+
+pub fn undo_refusal(number: Int, dependent: Dependent) -> Text {
+  trouble = match dependent.reason {
+    :too_dear(price, cash) => "cost {dollars(price)}, and the company would have {dollars(cash)}"
+    :too_few_circuits(link, _) => "have too few {link.title()} circuits to cut"
+    :too_few_operators(village, _) => "have too few operators at {village.title} to dismiss"
+    :too_few_to_reserve(link, _) => "have too few {link.title()} circuits to reserve"
+  }
+
+  wrapped(
+    "You can't take back order {number}: without it, order {dependent.at + 1} would {trouble}."
+  )
 }
 
 pub fn correction(mistake: Mistake) -> Text {

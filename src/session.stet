@@ -1,6 +1,6 @@
 // The conversation with the player: a line comes in, and whole lines go out.
 import ./command { Command }
-import ./company { Company, Order, is_carried_out }
+import ./company { Count, Order, is_carried_out }
 import ./daybook
 import ./desk
 import ./game { Ending, Game, MonthResult }
@@ -50,7 +50,7 @@ pub fn Session.answer(edit self, line: Str) -> Text {
 fn Session.obey(edit self, request: Command, line: Str) -> Text {
   claim match request {
     :order(order) => @follows_order(old self, order, line)
-    :undo => @follows_undo(old self)
+    :undo(number) => @follows_undo(old self, number)
     :run => @follows_run(old self)
     :orders | :report | :trial | :calls(_, _) | :routes | :map | :help => identical(self, old self)
     :quit => @has_quit
@@ -59,7 +59,7 @@ fn Session.obey(edit self, request: Command, line: Str) -> Text {
   match request {
     :order(order) => @give_order(order, line)
     :orders => desk.orders(@orders)
-    :undo => @undo()
+    :undo(number) => @undo(number)
     :run => @run_month()
     :report => report.page(@last_month else return too_early)
     :trial => @trial()
@@ -111,18 +111,27 @@ fn Session.give_order(edit self, order: Order, line: Str) -> Text {
   desk.confirmation(order, firm.network) + bill
 }
 
-spec fn Session.follows_undo(self, before: Session) -> Bool {
+spec fn Session.follows_undo(self, before: Session, chosen: Count?) -> Bool {
+  if chosen is not none { return @differs_only_in_orders(before) }
   latest = before.orders.last() else return identical(self, before)
   identical(before.orders, @orders + [latest])
     and identical(@game.company, latest.before)
     and @differs_only_in_orders(before)
 }
 
-fn Session.undo(edit self) -> Text {
-  claim @follows_undo(old self)
+fn Session.undo(edit self, chosen: Count?) -> Text {
+  claim @follows_undo(old self, chosen)
 
-  latest = @orders.pop() else return "There's no order this month to take back.\n"
-  @game.company = latest.before
+  number: Int = chosen else @orders.size
+  if number == 0 { return "There's no order this month to take back.\n" }
+  if number > @orders.size {
+    return "There's no order {number} this month. Type \"orders\" to see them.\n"
+  }
+
+  order_book.take_back(edit @orders, edit @game.company, number - 1) catch dependent {
+    return desk.undo_refusal(number, dependent)
+  }
+
   "The order is taken back. The company has {dollars(@game.company.cash)}.\n"
 }
 

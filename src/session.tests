@@ -1,3 +1,4 @@
+import ./company { Company }
 import ./helpers { route_of }
 import ./route { Route }
 import ./valley { Link, Village }
@@ -133,6 +134,136 @@ test "an order is listed with its own capitals and commas, and wraps as a route 
     "2. route Ashby Dunmere via Coldwell,Bramley , Foxley Elmstead, or Bramley",
     "  Coldwell or Foxley",
   ]
+}
+
+fn after_typing(seed: Int, lines: [Str]) -> Session {
+  var session = Session.new(seed)
+  _ = session.answer_all(lines)
+  session
+}
+
+fn taken_back(cash: Int) -> Text { "The order is taken back. The company has ${cash}.\n" }
+
+test "undo with a number takes back that order alone, and the later ones move up" {
+  var session = after_typing(1, ["wire A C 2", "wire B C 2", "hire Coldwell", "route A B via C"])
+  expect session.answer("undo 2") == taken_back(740)
+  expect session.answer("orders").lines()
+    == ["1. wire A C 2 ($140)", "2. hire Coldwell ($20)", "3. route A B via C"]
+  expect session.game.company
+    == after_typing(1, ["wire A C 2", "hire Coldwell", "route A B via C"]).game.company
+
+  // Order 2 doesn't come back.
+  expect session.answer_all(["undo", "undo"]) == taken_back(740) + taken_back(760)
+}
+
+test "undo says what's wrong with its number" {
+  var session = Session.new(2)
+  expect session.answer("undo 1") == "There's no order 1 this month. Type \"orders\" to see them.\n"
+  _ = session.answer("hire c")
+  expect session.answer_all([
+    "undo 2", "undo 7", "undo 0", "undo two", "undo 1 2", "orders", "undo 1", "orders",
+  ]).lines()
+    == [
+      "There's no order 2 this month. Type \"orders\" to see them.",
+      "There's no order 7 this month. Type \"orders\" to see them.",
+      "\"0\" won't do as a count. Try 1, 2 or 3.",
+      "\"two\" won't do as a count. Try 1, 2 or 3.",
+      "Write it like this: undo [2]",
+      "1. hire c ($20)",
+      "The order is taken back. The company has $900.",
+      "No orders stand this month.",
+    ]
+}
+
+test "a list goes back to what it was, unless a later order set it again" {
+  var session = after_typing(3, ["route a d via b", "route a all via c", "route a d via f e"])
+  var last_alone = after_typing(3, ["route a d via f e"])
+  for line in ["undo 2", "undo 1"] {
+    expect session.answer_all([line, "routes"]) == taken_back(900) + last_alone.answer("routes")
+  }
+
+  expect session.answer("undo") == taken_back(900) and session.game.company == Company.new()
+  expect session.answer("undo") == "There's no order this month to take back.\n"
+}
+
+test "a reserve goes back to what it was, unless a later order set it again" {
+  var session = after_typing(4, ["wire a c 3", "run"])
+  opening = copy session.game.company
+  _ = session.answer_all(["reserve a c 2", "hire c", "reserve a c 1", "hire c 2"])
+  expect session.answer("undo 1") == taken_back(641)
+  expect session.answer("routes").lines()[1] == "Reserved: Ashby-Coldwell 1 of 3."
+  expect session.answer("undo 2") == taken_back(641)
+  expect not session.answer("routes").contains("Reserved")
+  expect session.answer_all(["undo 1", "orders", "undo", "undo 1"]).lines() == [
+    "The order is taken back. The company has $661.",
+    "1. hire c 2 ($40)",
+    "The order is taken back. The company has $701.",
+    "There's no order 1 this month. Type \"orders\" to see them.",
+  ]
+  expect session.game.company == opening
+}
+
+test "taking back a cut or a dismissal restores the circuits, their reserve or the staff" {
+  var session = with_hub(5)
+  _ = session.answer_all([each("", "reserve a c 2"), "run"])
+  var last_alone = copy session
+  _ = session.answer_all(["cut a c", "dismiss f", "wire d e"]) + last_alone.answer("wire d e")
+  expect session.answer_all(["undo 1", "undo 1", "orders"])
+    == taken_back(240) + taken_back(240) + "1. wire d e ($80)\n"
+  expect session.game.company == last_alone.game.company
+}
+
+test "a trial and the month go as if the order that was taken back had never been given" {
+  var session = with_hub(1), never_given = with_hub(1)
+  _ = session.answer_all(["run", "wire a e", "hire c", "wire a b", "trial"])
+  _ = never_given.answer_all(["run", "hire c", "wire a b"])
+  expect session.answer("undo 1") == taken_back(241)
+  expect session.answer("trial").lines()[4] == "Gossip day  19 of 170     23 of 183"
+  expect session.answer_all(["trial", "run"]) == never_given.answer_all(["trial", "run"])
+  expect session.answer("undo 1").starts_with("There's no order 1 this month.")
+}
+
+test "an order that a later one needs can't be taken back until that one has been" {
+  (first, dependent, trouble) = each(
+    ("wire a c 2", "cut a c", "Ashby-Coldwell circuits to cut"),
+    ("wire a c 2", "reserve a c", "Ashby-Coldwell circuits to reserve"),
+    ("hire c", "dismiss c 2", "operators at Coldwell to dismiss"),
+  )
+  var session = after_typing(1, ["hire b", first, "hire a", dependent, "hire d"])
+  was = copy session
+  expect session.answer("undo 2").lines().join(" ")
+    == "You can't take back order 2: without it, order 4 would have too few {trouble}."
+  expect session.orders == was.orders and session.game.company == was.game.company
+
+  _ = session.answer("undo 4")
+  expect session.answer("undo 2") == taken_back(840)
+}
+
+test "a reserve with all needs no earlier order, and fits the wires that are left" {
+  var session = after_typing(1, ["wire a c", "wire a c 2", "wire b c", "reserve all all 2"])
+  expect session.answer_all(["undo 2", "undo 2"]) == taken_back(760) + taken_back(820)
+  expect session.answer("routes").lines()[1] == "Reserved: Ashby-Coldwell 1 of 1."
+}
+
+test "poles are paid for by the order that now puts them up" {
+  var session = after_typing(1, ["wire a c", "wire a c 2"])
+  expect session.answer_all(["undo 1", "orders", "undo 1"])
+    == taken_back(760) + "1. wire a c 2 ($140)\n" + taken_back(900)
+
+  _ = session.answer_all(["wire a c", "cut a c", "wire a c"])
+  expect session.answer_all(["undo 2", "orders"])
+    == taken_back(760) + "1. wire a c ($80)\n2. wire a c ($60)\n"
+}
+
+test "an undo is refused if the poles that later orders would need couldn't be paid for" {
+  var session = after_typing(1, ["wire a c"])
+  for _ in 0..5 { _ = session.answer_all(["wire a c", "cut a c"]) }
+  expect session.answer("hire a 26").ends_with("which leaves $0.\n")
+  expect session.answer("undo 1").lines() == [
+    "You can't take back order 1: without it, order 12 would cost $520, and the",
+    "company would have $500.",
+  ]
+  expect session.game.company.cash == 0 and session.orders.size == 12
 }
 
 test "a reserve is confirmed, listed before the warnings, taken back and cleared" {
