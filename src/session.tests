@@ -465,6 +465,7 @@ test "any play is answered in whole lines that fit a terminal" (seed: Int, moves
 
 type Few = Int where 1 <= it <= 3
 type FewOrNone = Int where 0 <= it <= 3
+type OrderNumber = Int where 1 <= it <= 6
 
 type Step =
   | wire(Link, Few)
@@ -474,6 +475,7 @@ type Step =
   | reserve(Link, FewOrNone)
   | reserve_all(Village?, FewOrNone)  // `none` stands for "all" at both ends.
   | undo
+  | undo_number(OrderNumber)
   | run
 
 type Steps = List<Step> where it.size <= 30
@@ -512,7 +514,7 @@ fn Ledger.after(self, step: Step) -> Ledger? {
         next.reserves[Int(link)] = min(count, @circuits[Int(link)])
       }
     }
-    :undo | :run => return none
+    :undo | :undo_number(_) | :run => return none
   }
 
   is_possible = next.circuits.all(count => count >= 0) and next.operators.all(count => count >= 0)
@@ -528,28 +530,49 @@ fn Step.line(self) -> Text {
     :reserve(link, count) => "reserve {link.other.initial} {link.one.title} {count}"
     :reserve_all(end, count) => "reserve {end?.title else "all"} ALL {count}"
     :undo => "undo"
+    :undo_number(number) => "undo {number}"
     :run => "run"
   }
 }
 
-test "orders, undo and the accounts agree with a ledger kept on paper" (steps: Steps) {
-  set_time_limit(120s)
-  var session = Session.new(1), ledger = Ledger {}, this_month = List<Ledger>()
+// The ledger after these orders, and how they'd be listed. Returns none if one would be refused.
+fn Ledger.after_all(self, orders: [Step]) -> (Ledger, Text)? {
+  var ledger = copy self, listing = ""
+  for at, step in orders {
+    next = try ledger.after(step)
+    cost = ledger.cash - next.cash
+    listing += "{at + 1}. {step.line()}" + if cost == 0 { "\n" } else { " (${cost})\n" }
+    ledger = next
+  }
+
+  (ledger, if orders.is_empty() { "No orders stand this month.\n" } else { listing })
+}
+
+fn check_against_ledger(steps: [Step]) {
+  var session = Session.new(1), opening = Ledger {}, this_month = List<Step>()
   for step in steps {
     subscribers = session.game.community.subscribers.size
     is_over = session.game.ending() is not none
     _ = session.answer(step.line())
+
+    var wanted = copy this_month
     if step is :run and not is_over {
       tolls = session.last_month?.accounts.tolls else panic("a month has been played")
-      upkeep = Link.all.sum(link => ledger.circuits[Int(link)] * link.miles)
-      ledger.cash += 2 * subscribers + tolls - 10 * ledger.operators.sum() - upkeep
-      this_month.clear()
+      opening = (opening.after_all(this_month) else panic("these orders stand")).0
+      upkeep = Link.all.sum(link => opening.circuits[Int(link)] * link.miles)
+      opening.cash += 2 * subscribers + tolls - 10 * opening.operators.sum() - upkeep
+      wanted.clear()
     } else if step is :undo {
-      ledger = this_month.pop() else ledger
-    } else if not is_over and ledger.after(step) is some(next) {
-      this_month.push(ledger)
-      ledger = next
+      _ = wanted.pop()
+    } else if step is :undo_number(number) {
+      if number <= wanted.size { _ = wanted.remove(number - 1) }
+    } else if not is_over {
+      wanted.push(step)
     }
+
+    if opening.after_all(wanted) is not none { this_month = wanted }
+    (ledger, listing) = opening.after_all(this_month) else panic("these orders stand")
+    expect session.answer("orders") == listing
 
     firm = session.game.company
     expect firm.cash == ledger.cash
@@ -557,6 +580,48 @@ test "orders, undo and the accounts agree with a ledger kept on paper" (steps: S
     expect Link.all.map(link => firm.network.reserve(link)) == ledger.reserves
     expect Village.all.map(village => firm.network.operators(village)) == ledger.operators
   }
+}
+
+test "orders, undo and the accounts agree with a ledger kept on paper" (steps: Steps) {
+  set_time_limit(120s)
+  check_against_ledger(steps)
+}
+
+// Generated steps seldom name the same wire twice, and these all bear on one another.
+const entangled_orders: List<Step> = [
+  :wire(:ae, 1),
+  :wire(:ae, 3),
+  :cut(:ae, 1),
+  :cut(:ae, 3),
+  :reserve(:ae, 2),
+  :reserve_all(none, 2),
+]
+
+test "taking back any of four orders for one wire agrees with the ledger" {
+  orders = [each(entangled_orders), each(entangled_orders), each(entangled_orders)]
+  check_against_ledger([:wire(:ae, 1)] + orders + [:undo_number(each(1..=4)), :undo])
+}
+
+type Picks = List<u8> where it.size <= 30
+
+test "taking back every order restores the company, whichever goes first" (
+  given: Picks,
+  tried: Picks,
+) {
+  lines = entangled_orders.map(step => step.line())
+    + ["hire c", "dismiss c 2", "route all all via b", "route a d via f e", "route a all none"]
+  var session = with_hub(1)
+  _ = session.answer_all(["wire a e", "reserve a e", "run"])
+  opening = copy session.game.company
+  for pick in given { _ = session.answer(lines[pick % lines.size]) }
+
+  // Any of these may be refused, but the latest order can always go.
+  for pick in tried {
+    _ = session.answer("undo {1 + pick % max(session.orders.size, 1)}")
+  }
+
+  for number in reverse 1..=session.orders.size { _ = session.answer("undo {number}") }
+  expect session.orders.is_empty() and session.game.company == opening
 }
 
 test "the opening advice is affordable, reaches every village and wins subscribers" {
