@@ -36,7 +36,8 @@ It reads and prints whole lines. `--seed N` plays the same valley again, so a ga
 | `route A D via C or F E` | If A-D is busy, A tries A-C-D and then A-F-E-D. Either end can be `all` |
 | `route A D none` | Clears that list |
 | `reserve A C 2` | Keeps the wire's last two free circuits for first choices. The count defaults to 1, and 0 clears it. Either end can be `all` |
-| `undo` | Takes back this month's latest order |
+| `orders` | Numbers this month's orders that still stand, and shows what each cost |
+| `undo`, `undo 2` | Takes back this month's latest order, or order 2 alone, and its cost |
 | `map`, `routes` | Shows the network and its prices, or the lists of alternatives and the reserves |
 | `run`, `report` | Plays the month, or shows its report again |
 | `trial` | Plays last month's days again on the network as it now stands |
@@ -57,6 +58,15 @@ To find out without spending a month, give your orders and type `trial`. It has 
 news and starting subscribers, and sets the calls lost beside those that you really lost. Then it
 shows the wires and exchanges as the report would have. It's free and changes nothing, so you can
 still `undo` what didn't pay.
+
+### Taking back an order
+`orders` lists the month's orders, oldest first, as in `2. wire B C 2 ($105)`. `undo 2` leaves the
+company as if you had typed only the others, and the later ones move up a number. So a list or a
+reserve that it set goes back to what it was, unless a later order set it again. If it paid for
+poles that a later order needs, that order now pays for them.
+
+If a later order would have been refused without it, as a `cut` is without its `wire`, the `undo` is
+refused and names that order. Take that one back first. No `undo` reaches past a `run`.
 
 ## What's proved
 Each proof is about a day, a month or a command that finishes. Indexes and arithmetic that aren't

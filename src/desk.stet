@@ -30,6 +30,10 @@ pub fn help() -> Text {
     A trial is free and changes nothing. It has last month's market, news and
     subscribers, so you can give orders, type "trial", and "undo" what doesn't pay.
 
+    "orders" numbers this month's orders. After "undo 2", it's as if you had given
+    only the others, so a later order for the same wire may now pay for its poles.
+    You can't take back an order while a later one needs it.
+
     Poles cost ${company.poles_per_mile} a mile. Each circuit costs ${company.circuit_per_mile} a mile, then ${company.upkeep_per_mile} a mile a month.
     An operator costs ${company.training} to train, and ${company.wage} a month. A subscriber pays ${company.rent} a month,
     and every {company.calls_per_toll_dollar} calls between villages on the sample days earn $1.
