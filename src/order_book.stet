@@ -1,10 +1,46 @@
 // This month's orders that still stand, and how one is taken back.
-import ./company { Company, Order, Refusal }
+import ./company { Company, Order, Refusal, is_carried_out }
 
 // `before` is the company as the order found it.
 pub data StandingOrder { typed: Text, order: Order, before: Company }
 
 pub fn StandingOrder.cost(self) -> i128 { @before.price(@order) }
+
+// The order was possible, and `after` is the company with just that carried out and paid for.
+spec fn StandingOrder.leads_to(self, after: Company) -> Bool {
+  @before.can_carry_out(@order)
+    and is_carried_out(@order, @before.network, after.network)
+    and after.cash == @before.cash - @cost()
+}
+
+// The company after the book's first `count` orders, where `firm` is the company after them all.
+pub spec fn company_after(count: Int, book: [StandingOrder], firm: Company) -> Company {
+  book.get(count)?.before else firm
+}
+
+// These orders, and nothing else, have made the company what it is.
+pub spec fn accounts_for(book: [StandingOrder], firm: Company) -> Bool {
+  every at in 0..book.size { book[at].leads_to(company_after(at + 1, book, firm)) }
+}
+
+pub spec fn are_same_orders(book: [StandingOrder], other: [StandingOrder]) -> Bool {
+  book.size == other.size and every at in 0..book.size {
+    book[at].typed == other[at].typed and identical(book[at].order, other[at].order)
+  }
+}
+
+// Without the unwanted order, those after it lead to a company that can't carry out the one at
+// `at`.
+pub spec fn is_needed_by(book: [StandingOrder], unwanted: Int, at: Int) -> Bool {
+  0 <= unwanted < at < book.size and any between: List<StandingOrder> {
+    any firm: Company {
+      are_same_orders(between, book[unwanted + 1..at])
+        and identical(company_after(0, between, firm), book[unwanted].before)
+        and accounts_for(between, firm)
+        and not firm.can_carry_out(book[at].order)
+    }
+  }
+}
 
 // The order at this position would have been refused without the one that's being taken back.
 pub data Dependent { at: Int, reason: Refusal }
@@ -14,11 +50,31 @@ pub data Dependent { at: Int, reason: Refusal }
 // what came before.
 pub fn take_back(edit book: List<StandingOrder>, edit firm: Company, unwanted: Int) {
   require 0 <= unwanted < book.size
+  proved require accounts_for(book, firm)
+
+  // The company is still what the orders that stand have made of the one that began the month.
+  claim accounts_for(book, firm)
+  claim identical(company_after(0, book, firm), (old book)[0].before)
+
+  claim if succeeds {
+    identical(book[..unwanted], (old book)[..unwanted])
+      and identical(company_after(unwanted, book, firm), (old book)[unwanted].before)
+      and are_same_orders(book[unwanted..], (old book)[unwanted + 1..])
+  } else {
+    identical(book, old book) and identical(firm, old firm)
+  }
+
+  claim if fails Dependent { at, .. } { is_needed_by(book, unwanted, at) }
 
   var rebuilt = copy book[unwanted].before, later = List<StandingOrder>()
   for at in unwanted + 1..book.size {
-    later.push(StandingOrder { ..book[at], before: rebuilt })
-    rebuilt.carry_out(book[at].order) catch reason { fail Dependent { at, reason } }
+    invariant are_same_orders(later, book[unwanted + 1..at])
+    invariant identical(company_after(0, later, rebuilt), book[unwanted].before)
+    invariant accounts_for(later, rebuilt)
+
+    again = StandingOrder { ..book[at], before: rebuilt }
+    rebuilt.carry_out(again.order) catch reason { fail Dependent { at, reason } }
+    later.push(again)
   }
 
   book.truncate(unwanted)

@@ -4,7 +4,7 @@ import ./company { Count, Order, is_carried_out }
 import ./daybook
 import ./desk
 import ./game { Ending, Game, MonthResult }
-import ./order_book { StandingOrder }
+import ./order_book { StandingOrder, accounts_for, are_same_orders, company_after, is_needed_by }
 import ./people { population }
 import ./prose { dollars, wrapped }
 import ./report
@@ -20,9 +20,10 @@ pub type Session {
   last_month: MonthResult? = none,
   pub readonly has_quit: Bool = false,
 }
+  claim accounts_for(@orders, @game.company)
   // With no orders standing since `run`, a trial has the report's network and the report's days.
   claim if @last_month is some(month) {
-    identical((@orders.first()?.before else @game.company).network, month.network)
+    identical(company_after(0, @orders, @game.company).network, month.network)
       and identical(month.days_on(month.network), month.days)
   }
 
@@ -55,6 +56,13 @@ fn Session.obey(edit self, request: Command, line: Str) -> Text {
     :orders | :report | :trial | :calls(_, _) | :routes | :map | :help => identical(self, old self)
     :quit => @has_quit
   }
+
+  // Only `run` changes the company that's left once all the orders have been taken back.
+  claim request is :run
+    or identical(
+      company_after(0, @orders, @game.company),
+      company_after(0, old @orders, old @game.company),
+    )
 
   match request {
     :order(order) => @give_order(order, line)
@@ -111,11 +119,21 @@ fn Session.give_order(edit self, order: Order, line: Str) -> Text {
   desk.confirmation(order, firm.network) + bill
 }
 
+// Just that order goes, and the later ones start from the company that it found. An order that
+// stands is kept only if a later one needs it, and then nothing changes.
 spec fn Session.follows_undo(self, before: Session, chosen: Count?) -> Bool {
-  if chosen is not none { return @differs_only_in_orders(before) }
-  latest = before.orders.last() else return identical(self, before)
-  identical(before.orders, @orders + [latest])
-    and identical(@game.company, latest.before)
+  was = before.orders
+  at = (chosen else was.size) - 1
+  unwanted = was.get(at) else return identical(self, before)
+  if @orders.size == was.size {
+    return identical(self, before)
+      and any later in at + 1..was.size { is_needed_by(was, at, later) }
+  }
+
+  @orders.size == was.size - 1
+    and identical(@orders[..at], was[..at])
+    and identical(company_after(at, @orders, @game.company), unwanted.before)
+    and are_same_orders(@orders[at..], was[at + 1..])
     and @differs_only_in_orders(before)
 }
 
