@@ -98,9 +98,16 @@ proved are checked at run time.
   alternatives in the order typed, less any that would visit an exchange twice. `route … none`
   clears just those that it names. Splitting the line into words, recognizing a village's name and
   which lines are accepted are only tested.
-- `undo` puts the company back as it was before the latest order, and can't reach past a `run`.
-- Orders and `undo` leave the subscribers, the calendar and the last report alone. `map`, `routes`,
-  `report`, `trial`, `calls` and `help` change nothing.
+- The month's list of orders gains just those that are accepted, loses just the one that's taken
+  back, and is emptied by `run`. Printing it is only tested.
+- The company is always the one that began the month, with the listed orders carried out in turn,
+  each of them possible and paid for. So once they've all been taken back, whichever went first,
+  it's just as the month began.
+- Plain `undo` puts the company back as it would be without the latest order. Any other listed order
+  can be taken back too, unless a later one would be impossible without it. An `undo` that's refused
+  changes nothing. The reason that it gives is only tested.
+- Orders and `undo` leave the subscribers, the calendar and the last report alone. `orders`, `map`,
+  `routes`, `report`, `trial`, `calls` and `help` change nothing.
 
 **Months**
 - The three days are played on the player's network. The replay is played on one with the same wires
@@ -124,8 +131,8 @@ proved are checked at run time.
   an exchange's minutes and the step that skips the teller, but not the finished log.
 - What the claims take as given: who lives where, who is a founder, who is whose friend, and how
   many calls an operator minds.
-- Reading the other commands, and handing on the command that was read. Generated orders are
-  checked against a ledger kept on paper, and generated `route` commands against a plain table.
+- Reading the other commands, and handing on the command that was read. Generated orders and undos
+  are checked against a ledger kept on paper, and generated `route` commands against a plain table.
 - The report's figures, and everything that's printed. Generated days are played again without all
   that the report calls "never needed", and have to go the same way. With reserves, that's tried on
   one wire at a time, down to its last circuit, and cutting any more has to change a try.
