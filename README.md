@@ -69,8 +69,9 @@ If a later order would have been refused without it, as a `cut` is without its `
 refused and names that order. Take that one back first. No `undo` reaches past a `run`.
 
 ## What's proved
-Each proof is about a day, a month or a command that finishes. Indexes and arithmetic that aren't
-proved are checked at run time.
+These rules are about what the game does once it has understood a command. Reading what you type
+(apart from some of `route`) and all that's printed are only tested. It isn't proved that the game
+never crashes or hangs.
 
 **Calls**
 - A connected call holds one circuit on every link of its route, from the minute that it begins
@@ -92,47 +93,48 @@ proved are checked at run time.
 - No wire reserves more circuits than it has. A cut lowers a reserve only as far as the circuits
   that remain, and stringing leaves it alone. Which wires `reserve` covers with `all` is only
   tested.
-- A refused order changes nothing. Once an order has been understood, it's refused only for want of
-  money, circuits or operators, or because the game is over.
+- An order is refused only for want of money, circuits or operators, or because the game is over. A
+  refused order changes nothing.
 - An accepted `route … via` sets the lists of just the calls that it names. Each has the
   alternatives in the order typed, less any that would visit an exchange twice. `route … none`
   clears just those that it names. Splitting the line into words, recognizing a village's name and
   which lines are accepted are only tested.
 - The month's list of orders gains just those that are accepted, loses just the one that's taken
-  back, and is emptied by `run`. Printing it is only tested.
+  back, and is emptied by `run`.
 - The company is always the one that began the month, with the listed orders carried out in turn,
   each of them possible and paid for. So once they've all been taken back, whichever went first,
   it's just as the month began.
 - Plain `undo` puts the company back as it would be without the latest order. Any other listed order
-  can be taken back too, unless a later one would be impossible without it. An `undo` that's refused
-  changes nothing. The reason that it gives is only tested.
+  can be taken back too, unless a later one would be impossible without it. The later ones are
+  priced afresh, so what you get back can differ from what the order cost. An `undo` that's refused
+  changes nothing.
 - Orders and `undo` leave the subscribers, the calendar and the last report alone. `orders`, `map`,
   `routes`, `report`, `trial`, `calls` and `help` change nothing.
 
 **Months**
-- The three days are played on the player's network. The replay is played on one with the same wires
-  and operators, in which each call has just its first wired route. It's skipped only if no call
-  has a second.
-- A trial's days have last month's market, news and starting subscribers, and the network as it
-  stands. With no orders since `run`, they're exactly the days that the report was made from.
-  Turning days into figures is only tested.
+- The three days are played on your network. The report's replay has the same wires and operators,
+  but each call has just its first choice. It's skipped only if no call has a second.
+- A trial plays last month again on the network as it stands. With no orders since `run`, its days
+  are exactly those that the report was made from.
+- For the month, the replay and a trial alike, it's only tested that the days have the right market,
+  news and subscribers.
 - Tolls come from all three days' connected calls between villages, and the cash changes by the
   month's profit. The rent, wages and upkeep, and adding them up, are only tested.
 - Whoever joins is credited to at least one friend. Those friends already had telephones, and lost
-  at most a tenth of their calls.
-- A subscriber leaves just when they lost a quarter of their calls, and at least three, and aren't a
-  founder. Engaged calls, and the replay's, don't count as lost.
+  at most a tenth of the calls that they made that month.
+- The founders, who subscribe from the start, never leave. Anyone else leaves just when they lost a
+  quarter or more of the calls that they made that month, and at least three. Engaged calls, and the
+  replay's, don't count as lost.
 - Those who are listed as joining or leaving do, and nobody else does.
 
 ## What's only tested
 - Who rings whom and when, retries, the spread of news, and that a day comes to an end. Whole days
   on generated networks are also checked against a plain audit of their logs.
-- How long calls last, and that news isn't rung back to its teller. Claims cover the step that adds
-  an exchange's minutes and the step that skips the teller, but not the finished log.
-- What the claims take as given: who lives where, who is a founder, who is whose friend, and how
+- How long calls last, and that news isn't rung back to its teller.
+- What the proofs take as given: who lives where, who is a founder, who is whose friend, and how
   many calls an operator minds.
-- Reading the other commands, and handing on the command that was read. Generated orders and undos
-  are checked against a ledger kept on paper, and generated `route` commands against a plain table.
+- That the command that's carried out is the one that you typed. Generated orders and undos are
+  checked against a separate ledger, and generated `route` commands against a plain table.
 - The report's figures, and everything that's printed. Generated days are played again without all
   that the report calls "never needed", and have to go the same way. With reserves, that's tried on
   one wire at a time, down to its last circuit, and cutting any more has to change a try.
