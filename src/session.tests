@@ -266,6 +266,36 @@ test "an undo is refused if the poles that later orders would need couldn't be p
   expect session.game.company.cash == 0 and session.orders.size == 12
 }
 
+test "an undo says when it takes down last month's wire and its reserve" {
+  var session = after_typing(1, ["wire a c 2", "reserve a c 2", "run", "wire a c 2", "cut a c 2"])
+  expect session.answer_all(["undo 1", "orders", "undo"]).lines() == [
+    "The order is taken back. The company has $767.",
+    "Ashby-Coldwell now has 0 circuits, and began the month with 2.",
+    "Ashby-Coldwell now reserves 0 of 0 circuits.",
+    "1. cut a c 2",
+    "The order is taken back. The company has $767.",
+  ]
+  expect session.answer("routes").lines()[1] == "Reserved: Ashby-Coldwell 2 of 2."
+}
+
+test "an undo says when it leaves an exchange with fewer operators than it began the month with" {
+  var session = after_typing(1, ["hire c", "dismiss c"])
+  expect session.answer("undo 1")
+    == taken_back(900) + "Coldwell now has 0 operators, and began the month with 1.\n"
+  expect session.answer("undo") == taken_back(900)
+
+  _ = session.answer_all(["hire c 2", "dismiss c", "hire c"])
+  expect session.answer("undo 3") == taken_back(860)
+  _ = session.answer("hire c")
+  expect session.answer("undo 1") == taken_back(880)
+}
+
+test "an undo says when it lowers a reserve that was set this month" {
+  var session = after_typing(1, ["wire a c 2", "wire a c", "reserve all all 3"])
+  expect session.answer("undo 2")
+    == taken_back(760) + "Ashby-Coldwell now reserves 2 of 2 circuits.\n"
+}
+
 test "a reserve is confirmed, listed before the warnings, taken back and cleared" {
   var session = Session.new(1)
   _ = session.answer("wire a c 3")
