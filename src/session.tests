@@ -578,12 +578,46 @@ fn Ledger.after_all(self, orders: [Step]) -> (Ledger, Text)? {
   (ledger, if orders.is_empty() { "No orders stand this month.\n" } else { listing })
 }
 
+// What the player has to be told of an undo that turned `was` into this ledger. It looks at every
+// wire and exchange, whichever the unwanted order named.
+fn Ledger.losses(self, was: Ledger, opening: Ledger, unwanted: Step) -> Text {
+  var told = ""
+  for at, link in Link.all {
+    circuits = @circuits[at].with_noun("circuit", "circuits")
+    if @circuits[at] < min(was.circuits[at], opening.circuits[at]) {
+      told += "{link.title()} now has {circuits}, and began the month with {opening.circuits[at]}.\n"
+    }
+
+    // Someone who takes back a reserve means to change it.
+    if @reserves[at] < was.reserves[at] and unwanted is not :reserve(_, _) | :reserve_all(_, _) {
+      told += "{link.title()} now reserves {@reserves[at]} of {circuits}.\n"
+    }
+  }
+
+  for at, village in Village.all {
+    if @operators[at] < min(was.operators[at], opening.operators[at]) {
+      staff = @operators[at].with_noun("operator", "operators")
+      told += "{village.title} now has {staff}, and began the month with {opening.operators[at]}.\n"
+    }
+  }
+
+  told
+}
+
+// The whole answer to taking back the order at this position, where the others can do without it.
+fn Ledger.undo_answer(self, orders: [Step], unwanted: Int) -> Text {
+  (was, _) = @after_all(orders) else panic("these orders stand")
+  (now, _) = @after_all(orders[..unwanted] + orders[unwanted + 1..]) else panic("and so do these")
+  "The order is taken back. The company has {dollars(now.cash)}.\n"
+    + now.losses(was, self, orders[unwanted])
+}
+
 fn check_against_ledger(steps: [Step]) {
   var session = Session.new(1), opening = Ledger {}, this_month = List<Step>()
   for step in steps {
     subscribers = session.game.community.subscribers.size
     is_over = session.game.ending() is not none
-    _ = session.answer(step.line())
+    reply = session.answer(step.line())
 
     var wanted = copy this_month
     if step is :run and not is_over {
@@ -600,7 +634,15 @@ fn check_against_ledger(steps: [Step]) {
       wanted.push(step)
     }
 
-    if opening.after_all(wanted) is not none { this_month = wanted }
+    if opening.after_all(wanted) is not none {
+      if step is not :run and wanted.size < this_month.size {
+        unwanted = if step is :undo_number(number) { number - 1 } else { wanted.size }
+        expect reply == opening.undo_answer(this_month, unwanted)
+      }
+
+      this_month = wanted
+    }
+
     (ledger, listing) = opening.after_all(this_month) else panic("these orders stand")
     expect session.answer("orders") == listing
 
@@ -630,6 +672,15 @@ const entangled_orders: List<Step> = [
 test "taking back any of four orders for one wire agrees with the ledger" {
   orders = [each(entangled_orders), each(entangled_orders), each(entangled_orders)]
   check_against_ledger([:wire(:ae, 1)] + orders + [:undo_number(each(1..=4)), :undo])
+}
+
+test "taking back any of three orders that bear on last month's network agrees with the ledger" {
+  set_time_limit(120s)
+  staffing: List<Step> = [:hire(:coldwell, 1), :hire(:coldwell, 2), :dismiss(:coldwell, 2)]
+  choices = each(entangled_orders, staffing)
+  last_month: List<Step> = [:wire(:ae, 2), :reserve(:ae, 2), :hire(:coldwell, 1), :run]
+  orders = [each(choices), each(choices), each(choices)]
+  check_against_ledger(last_month + orders + [:undo_number(each(1..=3)), :undo])
 }
 
 type Picks = List<u8> where it.size <= 30
