@@ -46,6 +46,8 @@
   with `all` covers the wires that it would then have found, and a later `wire` pays for poles just
   if it would then have had to. `orders` shows the new cost, and if the company couldn't have met
   it, the `undo` is refused.
+- Taking back a `wire` or a `hire` names a wire or exchange that's below its start of the month even
+  if it was below it already. A lowered reserve is measured from just before the `undo`.
 - An exchange's last operator can be dismissed, and then it carries no calls. The briefing and
   `routes` warn of that, as they do of calls that have no wired route.
 - A call within one village needs an operator and no wire, and earns no toll.

@@ -65,6 +65,10 @@ company as if you had typed only the others, and the later ones move up a number
 reserve that it set goes back to what it was, unless a later order set it again. If it paid for
 poles that a later order needs, that order now pays for them.
 
+Without a `wire` or a `hire`, a `cut` or a `dismiss` that still stands can fall on what you already
+had. The `undo` says so if that wire or exchange is left with fewer than it began the month with, and
+if the wire's reserve is lowered.
+
 If a later order would have been refused without it, as a `cut` is without its `wire`, the `undo` is
 refused and names that order. Take that one back first. No `undo` reaches past a `run`.
 

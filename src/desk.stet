@@ -4,7 +4,7 @@ import ./command { Mistake, Verb }
 import ./company { Company, Order, Refusal }
 import ./day
 import ./network { Network, calls_per_operator }
-import ./order_book { Dependent, StandingOrder }
+import ./order_book { Dependent, StandingOrder, Undo }
 import ./prose { dollars, wrapped }
 import ./route { Route }
 import ./valley { Link, Village }
@@ -55,15 +55,47 @@ pub fn confirmation(order: Order, network: Network) -> Text {
     }
     :route([list]) => instructions(network, list.from, list.to)
     :route(lists) => "Rewrote {lists.size} lists of alternatives. Type \"routes\" to see them.\n"
-    :reserve(link, _) => {
-      circuits = prose.circuits(network.circuits(link))
-      "{link.title()} now reserves {network.reserve(link)} of {circuits}.\n"
-    }
+    :reserve(link, _) => new_reserve(network, link)
     :reserve_up_to(links, _) => {
       wires = links.count(link => network.circuits(link) > 0).with_noun("wire", "wires")
       "Set the reserve on {wires}. Type \"routes\" to see them.\n"
     }
   }
+}
+
+fn new_reserve(network: Network, link: Link) -> Text {
+  circuits = prose.circuits(network.circuits(link))
+  "{link.title()} now reserves {network.reserve(link)} of {circuits}.\n"
+}
+
+// `firm` is as the undo has left it, and `opening` is the network that began the month.
+pub fn undo_confirmation(undo: Undo, firm: Company, opening: Network) -> Text {
+  "The order is taken back. The company has {dollars(firm.cash)}.\n"
+    + losses(undo, firm.network, opening)
+}
+
+// Without a `wire` or a `hire`, a cut or a dismissal that still stands can fall on what was there
+// before.
+fn losses(undo: Undo, network: Network, opening: Network) -> Text {
+  match undo.order {
+    :wire(link, _) => {
+      is_lowered = network.reserve(link) < undo.before.network.reserve(link)
+      shortfall(link.title(), network.circuits(link), opening.circuits(link), prose.circuits)
+        + if is_lowered { new_reserve(network, link) } else { "" }
+    }
+    :hire(village, _) => shortfall(
+      village.title,
+      network.operators(village),
+      opening.operators(village),
+      prose.operators,
+    )
+    :cut(_, _) | :dismiss(_, _) | :route(_) | :reserve(_, _) | :reserve_up_to(_, _) => ""
+  }
+}
+
+fn shortfall(title: Str, count: Int, opening_count: Int, with_noun: fn(Int) -> Text) -> Text {
+  if count >= opening_count { return "" }
+  "{title} now has {with_noun(count)}, and began the month with {opening_count}.\n"
 }
 
 pub fn refusal(reason: Refusal) -> Text {

@@ -45,10 +45,13 @@ pub spec fn is_needed_by(book: [StandingOrder], unwanted: Int, at: Int) -> Bool 
 // The order at this position would have been refused without the one that's being taken back.
 pub data Dependent { at: Int, reason: Refusal }
 
+// `before` is the company as the undo found it.
+pub data Undo { order: Order, before: Company }
+
 // Leaves the book and the company as if only the other orders had been given. The later ones are
 // carried out again, since what they do, what they cost and whether they're possible all depend on
 // what came before.
-pub fn take_back(edit book: List<StandingOrder>, edit firm: Company, unwanted: Int) {
+pub fn take_back(edit book: List<StandingOrder>, edit firm: Company, unwanted: Int) -> Undo {
   require 0 <= unwanted < book.size
   proved require accounts_for(book, firm)
 
@@ -77,7 +80,8 @@ pub fn take_back(edit book: List<StandingOrder>, edit firm: Company, unwanted: I
     later.push(again)
   }
 
+  removed = book.remove(unwanted)
   book.truncate(unwanted)
   book.append(later)
-  firm = rebuilt
+  Undo { order: removed.order, before: replace(edit firm, rebuilt) }
 }

@@ -146,11 +146,12 @@ fn Session.undo(edit self, chosen: Count?) -> Text {
     return "There's no order {number} this month. Type \"orders\" to see them.\n"
   }
 
-  order_book.take_back(edit @orders, edit @game.company, number - 1) catch dependent {
+  undone = order_book.take_back(edit @orders, edit @game.company, number - 1) catch dependent {
     return desk.undo_refusal(number, dependent)
   }
 
-  "The order is taken back. The company has {dollars(@game.company.cash)}.\n"
+  opening = if @orders.is_empty() { @game.company.network } else { @orders[0].before.network }
+  desk.undo_confirmation(undone, @game.company, opening)
 }
 
 // The game changes as the month's report says, and nothing that has been used for a month can be

@@ -241,7 +241,10 @@ test "an order that a later one needs can't be taken back until that one has bee
 
 test "a reserve with all needs no earlier order, and fits the wires that are left" {
   var session = after_typing(1, ["wire a c", "wire a c 2", "wire b c", "reserve all all 2"])
-  expect session.answer_all(["undo 2", "undo 2"]) == taken_back(760) + taken_back(820)
+  expect session.answer("undo 2")
+    == taken_back(760) + "Ashby-Coldwell now reserves 1 of 1 circuit.\n"
+  expect session.answer("undo 2")
+    == taken_back(820) + "Bramley-Coldwell now reserves 0 of 0 circuits.\n"
   expect session.answer("routes").lines()[1] == "Reserved: Ashby-Coldwell 1 of 1."
 }
 
