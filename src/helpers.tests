@@ -14,6 +14,15 @@ pub fn route_of(initials: Str) -> Route {
   Route.through(stops) else panic("a test's route has no loop")
 }
 
+// Writes calls as the warnings do, as in "A to B/C, C to A".
+pub fn calls_as_listed(calls: [(Village, Village)]) -> Text {
+  calls
+    .sorted_by(((from, to)) => (Int(from), Int(to)))
+    .group_by(((from, _)) => from)
+    .map((from, group) => "{from.initial} to {group.map(((_, to)) => to.initial).join("/")}")
+    .join(", ")
+}
+
 // Every link has the same number of circuits, and every exchange the same number of operators.
 pub fn mesh(circuits: Size, operators: Size) -> Network {
   var network = Network.new()

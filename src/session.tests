@@ -1,5 +1,5 @@
 import ./company { Company }
-import ./helpers { route_of }
+import ./helpers { calls_as_listed, route_of }
 import ./route { Route }
 import ./valley { Link, Village }
 
@@ -764,13 +764,14 @@ fn avoids(via: Str, from: Village, to: Village) -> Bool {
   not via.contains(from.initial) and not via.contains(to.initial)
 }
 
-test "operators get the alternatives last typed for their calls, in that order" (
+test "operators get the alternatives last typed, in order, and no list goes unannounced" (
   commands: List<Rerouting>,
 ) {
   pairs = Village.all.flat_map(from => Village.all.map(to => (from, to)))
   var session = Session.new(1), model = Map<(Village, Village), List<Route>>()
   for typed in commands {
-    _ = session.answer(typed.line())
+    reply = session.answer(typed.line())
+    had_alternatives = model.keys().filter(ends => not model[ends].is_empty())
     alternatives = typed.alternatives()
     covered = pairs.filter(((from, to)) => {
       from != to and (typed.from else from) == from and (typed.to else to) == to
@@ -786,6 +787,15 @@ test "operators get the alternatives last typed for their calls, in that order" 
 
     for (from, to) in pairs {
       expect session.game.company.network.routes(from, to)[1..] == (model.get((from, to)) else [])
+    }
+
+    // Only someone who types "none" means to empty a list.
+    emptied = had_alternatives.filter(ends => model[ends].is_empty())
+    (_, warning) = reply.lines().join(" ").cut_text("That leaves no alternatives for calls from ")
+    if emptied.is_empty() or alternatives.is_empty() {
+      expect warning is none
+    } else {
+      expect warning == "{calls_as_listed(emptied)}."
     }
   }
 }
