@@ -34,8 +34,8 @@
 - Detours are tried even when there's no direct wire, so a young network can work through a hub.
 - Operators limit how many calls an exchange carries at once, even those that only pass through.
 - Calls both ways share a link's circuits, but a list of alternatives is for calls one way.
-- `route` replaces each list that it covers. With `all`, an alternative is left out of the lists for
-  calls that begin or end on it, so `route all all via C` clears the lists to and from Coldwell.
+- With `all`, an alternative is left out of the lists for calls that begin or end on it. A list
+  that this empties is named even if none of its old alternatives was wired.
 - An alternative that's listed twice, or that suits none of the calls, refuses the whole command.
   One that isn't wired yet is accepted, and marked.
 - A reserve is for calls both ways, and lasts from month to month. Setting one is a free order.

@@ -44,6 +44,11 @@ It reads and prints whole lines. `--seed N` plays the same valley again, so a ga
 | `calls gossip lost A 14` | Lists the `quiet`, `market` or `gossip` day's calls. `lost`, `detours`, a village and an hour each narrow it |
 | `help`, `quit` | The help also has the costs and the rules |
 
+### Routing with `all`
+`route` replaces every list that it covers, and no call can go via one of its own ends. So
+`route all all via C` clears Coldwell's own lists, for calls both to and from it. When `route … via`
+empties lists that had alternatives, it names those calls, and `undo` brings the lists back.
+
 ### When a reserve pays
 A call's first choice is its first fully wired route, even if that's a detour, and it may take any
 free circuit. A later route is clear only if each of its wires has more free circuits than its

@@ -1,7 +1,7 @@
 // What the player sees while planning a month.
 import printf
 import ./command { Mistake, Verb }
-import ./company { Company, Order, Refusal }
+import ./company { Company, DetourList, Order, Refusal }
 import ./day
 import ./network { Network, calls_per_operator }
 import ./order_book { Dependent, StandingOrder, Undo }
@@ -14,8 +14,11 @@ pub fn help() -> Text {
   advice = """
     A village's first letter is enough to name it. A route is for calls one way.
     "route A D none" clears a list, and "all" can stand for either end, as in
-    "route all all via C". To list fewer calls, add "lost", "detours", a village or
-    an hour, as in "calls gossip lost A 14".
+    "route all all via C". That clears Coldwell's own lists, for calls to and from
+    it, since they can't go via C.
+
+    To list fewer calls, add "lost", "detours", a village or an hour, as in
+    "calls gossip lost A 14".
 
     A call holds a circuit on each link of its route, and a place at each exchange.
     An operator minds {calls_per_operator} calls at once. Each exchange in the middle makes the line
@@ -44,8 +47,8 @@ pub fn help() -> Text {
   "{commands}\n{advice}\n"
 }
 
-// `network` is as the order has left it.
-pub fn confirmation(order: Order, network: Network) -> Text {
+// `before` is the network as the order found it, and `network` is as the order has left it.
+pub fn confirmation(order: Order, before: Network, network: Network) -> Text {
   match order {
     :wire(link, _) | :cut(link, _) =>
       "{link.title()} now has {prose.circuits(network.circuits(link))}.\n"
@@ -55,12 +58,24 @@ pub fn confirmation(order: Order, network: Network) -> Text {
     }
     :route([list]) => instructions(network, list.from, list.to)
     :route(lists) => "Rewrote {lists.size} lists of alternatives. Type \"routes\" to see them.\n"
+      + emptied_lists(lists, before)
     :reserve(link, _) => new_reserve(network, link)
     :reserve_up_to(links, _) => {
       wires = links.count(link => network.circuits(link) > 0).with_noun("wire", "wires")
       "Set the reserve on {wires}. Type \"routes\" to see them.\n"
     }
   }
+}
+
+fn emptied_lists(lists: [DetourList], before: Network) -> Text {
+  // Only `route … none` has no alternative for any of its calls, and it's meant to empty them.
+  if lists.all(list => list.detours.is_empty()) { return "" }
+  emptied = lists.filter(
+    list => list.detours.is_empty() and not before.detours_for(list.from, list.to).is_empty()
+  )
+  warning("That leaves no alternatives for calls", (from, to) => {
+    emptied.any(list => list.from == from and list.to == to)
+  })
 }
 
 fn new_reserve(network: Network, link: Link) -> Text {
@@ -189,21 +204,23 @@ fn step(network: Network, route: Route) -> Text {
 pub fn dead_ends(network: Network) -> Text { missing_routes(network) + missing_operators(network) }
 
 fn missing_routes(network: Network) -> Text {
-  gaps = Village.all.filter_map(from => {
-    beyond_reach = Village.all.filter(to => network.wired_routes(from, to).is_empty())
-    if beyond_reach.is_empty() { return none }
-    "{from.initial} to {beyond_reach.map(to => to.initial).join("/")}"
-  })
-
-  if gaps.is_empty() {
-    ""
-  } else {
-    wrapped("No wire or route yet for calls from {gaps.join(", ")}.")
-  }
+  warning("No wire or route yet for calls", (from, to) => network.wired_routes(from, to).is_empty())
 }
 
 fn missing_operators(network: Network) -> Text {
   unstaffed = Village.all.filter(village => network.operators(village) == 0)
   if unstaffed.is_empty() { return "" }
   wrapped("No operator at {titles(unstaffed, ", ")}, so no call can begin, end or pass there.")
+}
+
+// Ends the sentence with the calls that it's about, as in "from A to B/C, C to A." It's empty if
+// there are none.
+fn warning(start: Str, is_about: fn(Village, Village) -> Bool) -> Text {
+  groups = Village.all.filter_map(from => {
+    callees = Village.all.filter(to => is_about(from, to))
+    if callees.is_empty() { return none }
+    "{from.initial} to {callees.map(to => to.initial).join("/")}"
+  })
+
+  if groups.is_empty() { "" } else { wrapped("{start} from {groups.join(", ")}.") }
 }

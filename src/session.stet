@@ -109,6 +109,7 @@ fn Session.give_order(edit self, order: Order, line: Str) -> Text {
   edit firm = @game.company
   price = firm.price(order)
   firm.carry_out(order) catch reason { return desk.refusal(reason) }
+  confirmation = desk.confirmation(order, before.network, firm.network)
   @orders.push(StandingOrder { typed: line, order, before })
   bill = if price > 0 {
     "That cost {dollars(price)}, which leaves {dollars(firm.cash)}.\n"
@@ -116,7 +117,7 @@ fn Session.give_order(edit self, order: Order, line: Str) -> Text {
     ""
   }
 
-  desk.confirmation(order, firm.network) + bill
+  confirmation + bill
 }
 
 // Just that order goes, and the later ones start from the company that it found. An order that
