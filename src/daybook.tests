@@ -1,5 +1,7 @@
 import ./game { Game }
-import ./helpers { blocked_by, connected_call, lost_call, mesh, route_of }
+import ./helpers {
+  blocked_by, connected_call, lost_call, mesh, route_of, with_every_detour, with_reserves,
+}
 import ./switchboard { Attempt }
 
 test "a lost call names what blocked each route, in the order that they were tried" {
@@ -130,4 +132,39 @@ test "a call is listed only if it passes every filter" {
   expect calls(month, :gossip, filters).ends_with("1 of 2 tries shown.\n")
   filters.insert(each(0..=3), :lost)
   expect calls(month, :gossip, filters).ends_with("0 of 2 tries shown.\n")
+}
+
+type UpToTwo = Int where 0 <= it <= 2
+
+// Whether any of the routes that are printed for this try has the village in it.
+fn is_shown_at(entry: Entry, village: Village) -> Bool {
+  tell(entry).lines()[1..].any(line => line.cut(':').0.contains(village.initial))
+}
+
+fn blamed_on(village: Village, entries: [Entry]) -> Int {
+  losses = tally.losses([DayLog { entries }])
+  losses.filter(loss => loss.obstacle == :operators_busy(village)).sum(loss => loss.calls)
+}
+
+test "a village picks just the tries that are shown there, with every loss blamed on it" (
+  seed: Int,
+  circuits: [UpToTwo; 15],
+  reserve: UpToTwo,
+  unstaffed: Village?,
+) {
+  set_time_limit(120s)
+  var game = Game.new(seed), network = with_every_detour(mesh(0, 1))
+  for link in Link.all { network.set_circuits(link, circuits[Int(link)]) }
+  if unstaffed is some(village) { network.set_operators(village, 0) }
+  played = game.play_month()
+  month = MonthResult { ..played, days: played.days_on(with_reserves(network, _ => reserve)) }
+
+  entries = month.day(:gossip).entries
+  for village in Village.all {
+    picked = entries.filter(entry => Filter.village(village).passes(entry))
+    expect blamed_on(village, picked) == blamed_on(village, entries)
+
+    (listed, _) = calls(month, :gossip, [:village(village)]).cut_text("Gossip day in")
+    expect listed == entries.filter(entry => is_shown_at(entry, village)).map(tell).join("")
+  }
 }
