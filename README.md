@@ -41,7 +41,7 @@ It reads and prints whole lines. `--seed N` plays the same valley again, so a ga
 | `map`, `routes` | Shows the network and its prices, or the lists of alternatives and the reserves |
 | `run`, `report` | Plays the month, or shows its report again |
 | `trial` | Plays last month's days again on the network as it now stands |
-| `calls gossip lost A 14` | Lists the `quiet`, `market` or `gossip` day's calls. `lost`, `detours`, a village and an hour each narrow it |
+| `calls gossip lost A 14` | Lists the `quiet`, `market` or `gossip` day's calls. `lost`, `detours`, a village and an hour each narrow it. A village picks each try for which any route that's printed, wired or not, begins, ends or passes there |
 | `help`, `quit` | The help also has the costs and the rules |
 
 ### Routing with `all`

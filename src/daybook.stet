@@ -13,7 +13,7 @@ fn Filter.passes(self, entry: Entry) -> Bool {
   match self {
     :lost => tally.fate(entry) == :lost
     :detours => tally.fate(entry) == :detoured
-    :village(village) => entry.caller.village() == village or entry.callee.village() == village
+    :village(village) => entry.attempt.has_route_through(village)
     :hour(hour) => hour_of(entry.minute) == hour
   }
 }

@@ -38,12 +38,12 @@ test "a call that got through by a detour still names what blocked the routes be
 
 expect Filter.hour(1).passes(connected_call("AB", 25 * 60, 25 * 60 + 5))
 
-test "filters choose by fate, by either end and by hour" {
+test "filters choose by fate, by any stop and by hour" {
   entry = connected_call("ACD", 659, 670)
-  expect [Filter.detours, :village(:ashby), :village(:dunmere), :hour(10)].all(
+  expect [Filter.detours, :village(:ashby), :village(:coldwell), :village(:dunmere), :hour(10)].all(
     filter => filter.passes(entry)
   )
-  expect not [Filter.lost, :village(:coldwell), :hour(11)].any(filter => filter.passes(entry))
+  expect not [Filter.lost, :village(:bramley), :hour(11)].any(filter => filter.passes(entry))
 }
 
 fn short_day() -> DayLog {

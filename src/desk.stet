@@ -18,7 +18,8 @@ pub fn help() -> Text {
     it, since they can't go via C.
 
     To list fewer calls, add "lost", "detours", a village or an hour, as in
-    "calls gossip lost A 14".
+    "calls gossip lost A 14". A village picks each try for which any route that's
+    shown, wired or not, begins, ends or passes there. All the filters apply.
 
     A call holds a circuit on each link of its route, and a place at each exchange.
     An operator minds {calls_per_operator} calls at once. Each exchange in the middle makes the line

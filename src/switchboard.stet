@@ -20,6 +20,12 @@ pub type Outcome =
 // `blocked` has the routes that were tried in vain, in the order that they were tried.
 pub data Attempt { blocked: List<BlockedRoute>, outcome: Outcome }
 
+// Whether any route that was tried, wired or not, begins, ends or passes there.
+pub fn Attempt.has_route_through(self, village: Village) -> Bool {
+  @blocked.any(blocked => blocked.route.stops.has(village))
+    or (@outcome is :connected(route) | :engaged(route) and route.stops.has(village))
+}
+
 pub data Call { caller: Person, callee: Person, route: Route }
 
 fn Call.involves(self, person: Person) -> Bool {
