@@ -339,6 +339,38 @@ test "an undo says when it lowers a reserve that was set this month" {
     == taken_back(760) + "Ashby-Coldwell now reserves 2 of 2 circuits.\n"
 }
 
+test "an undo names each order whose cost has changed, by its new number" {
+  var session = after_typing(1, ["wire a c", "wire a c"])
+  expect session.answer("undo 1") == taken_back(820) + "Order 1 now costs $80, not $60.\n"
+  _ = session.answer_all(["cut a c", "wire a c"])
+  expect session.answer("undo 2") == taken_back(760) + "Order 2 now costs $60, not $80.\n"
+  expect session.answer("undo") == taken_back(820)
+
+  _ = session.answer_all(["wire a c", "cut a c", "wire a c", "cut a c"])
+  expect session.answer_all(["undo 1", "orders"]).lines() == [
+    "The order is taken back. The company has $740.",
+    "Order 1 now costs $80, not $60.",
+    "Order 3 now costs $80, not $60.",
+    "1. wire a c ($80)",
+    "2. cut a c",
+    "3. wire a c ($80)",
+    "4. cut a c",
+  ]
+}
+
+test "an undo gives the wire, then its reserve, and then the new costs" {
+  var session = after_typing(2, ["wire a c 2", "reserve a c 2", "run"])
+  _ = session.answer_all(["wire a c", "cut a c 2", "wire a c"])
+  expect session.answer_all(["undo 1", "orders"]).lines() == [
+    "The order is taken back. The company has $687.",
+    "Ashby-Coldwell now has 1 circuit, and began the month with 2.",
+    "Ashby-Coldwell now reserves 0 of 1 circuit.",
+    "Order 2 now costs $80, not $60.",
+    "1. cut a c 2",
+    "2. wire a c ($80)",
+  ]
+}
+
 test "a reserve is confirmed, listed before the warnings, taken back and cleared" {
   var session = Session.new(1)
   _ = session.answer("wire a c 3")
