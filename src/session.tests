@@ -640,17 +640,26 @@ fn Step.line(self) -> Text {
   }
 }
 
-// The ledger after these orders, and how they'd be listed. Returns none if one would be refused.
-fn Ledger.after_all(self, orders: [Step]) -> (Ledger, Text)? {
-  var ledger = copy self, listing = ""
-  for at, step in orders {
+// The ledger after these orders, and what each cost. Returns none if one would be refused.
+fn Ledger.after_all(self, orders: [Step]) -> (Ledger, List<Int>)? {
+  var ledger = copy self, costs = List<Int>()
+  for step in orders {
     next = try ledger.after(step)
-    cost = ledger.cash - next.cash
-    listing += "{at + 1}. {step.line()}" + if cost == 0 { "\n" } else { " (${cost})\n" }
+    costs.push(ledger.cash - next.cash)
     ledger = next
   }
 
-  (ledger, if orders.is_empty() { "No orders stand this month.\n" } else { listing })
+  (ledger, costs)
+}
+
+fn listing(orders: [Step], costs: [Int]) -> Text {
+  if orders.is_empty() { return "No orders stand this month.\n" }
+  var page = ""
+  for at, step in orders {
+    page += "{at + 1}. {step.line()}" + if costs[at] == 0 { "\n" } else { " (${costs[at]})\n" }
+  }
+
+  page
 }
 
 // What the player has to be told of an undo that turned `was` into this ledger. It looks at every
@@ -681,10 +690,22 @@ fn Ledger.losses(self, was: Ledger, opening: Ledger, unwanted: Step) -> Text {
 
 // The whole answer to taking back the order at this position, where the others can do without it.
 fn Ledger.undo_answer(self, orders: [Step], unwanted: Int) -> Text {
-  (was, _) = @after_all(orders) else panic("these orders stand")
-  (now, _) = @after_all(orders[..unwanted] + orders[unwanted + 1..]) else panic("and so do these")
-  "The order is taken back. The company has {dollars(now.cash)}.\n"
+  (was, old_costs) = @after_all(orders) else panic("these orders stand")
+  (now, costs) = @after_all(orders[..unwanted] + orders[unwanted + 1..]) else panic("so do these")
+  var answer = "The order is taken back. The company has {dollars(now.cash)}.\n"
     + now.losses(was, self, orders[unwanted])
+
+  // The cash has to add up from the listed cost and what the player is told.
+  var refund = old_costs[unwanted]
+  for at, cost in costs {
+    old_cost = old_costs[if at < unwanted { at } else { at + 1 }]
+    if cost == old_cost { continue }
+    answer += "Order {at + 1} now costs ${cost}, not ${old_cost}.\n"
+    refund += old_cost - cost
+  }
+
+  expect now.cash == was.cash + refund
+  answer
 }
 
 fn check_against_ledger(steps: [Step]) {
@@ -718,8 +739,8 @@ fn check_against_ledger(steps: [Step]) {
       this_month = wanted
     }
 
-    (ledger, listing) = opening.after_all(this_month) else panic("these orders stand")
-    expect session.answer("orders") == listing
+    (ledger, costs) = opening.after_all(this_month) else panic("these orders stand")
+    expect session.answer("orders") == listing(this_month, costs)
 
     firm = session.game.company
     expect firm.cash == ledger.cash
