@@ -26,6 +26,8 @@
 11. Taking back all of a month's orders leaves the company just as the month began, whichever went
     first.
 12. `orders` lists just the orders that were accepted this month and haven't been taken back.
+13. The cash that an `undo` returns is that order's listed cost, adjusted by just the changes that it
+    prints.
 
 ## Other rules
 - The game ends after twelve months, with a verdict on how many households subscribe. It ends early

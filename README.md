@@ -68,7 +68,9 @@ still `undo` what didn't pay.
 `orders` lists the month's orders, oldest first, as in `2. wire B C 2 ($105)`. `undo 2` leaves the
 company as if you had typed only the others, and the later ones move up a number. So a list or a
 reserve that it set goes back to what it was, unless a later order set it again. If it paid for
-poles that a later order needs, that order now pays for them.
+poles that a later order needs, that order now pays for them. The `undo` names each order whose cost
+has gone up or down, as in "Order 1 now costs $80, not $60." You get back the listed cost, adjusted by
+just those changes.
 
 Without a `wire` or a `hire`, a `cut` or a `dismiss` that still stands can fall on what you already
 had. The `undo` says so if that wire or exchange is left with fewer than it began the month with, and

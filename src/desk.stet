@@ -4,7 +4,7 @@ import ./command { Mistake, Verb }
 import ./company { Company, DetourList, Order, Refusal }
 import ./day
 import ./network { Network, calls_per_operator }
-import ./order_book { Dependent, StandingOrder, Undo }
+import ./order_book { Dependent, Repricing, StandingOrder, Undo }
 import ./prose { dollars, wrapped }
 import ./route { Route }
 import ./valley { Link, Village }
@@ -88,6 +88,11 @@ fn new_reserve(network: Network, link: Link) -> Text {
 pub fn undo_confirmation(undo: Undo, firm: Company, opening: Network) -> Text {
   "The order is taken back. The company has {dollars(firm.cash)}.\n"
     + losses(undo, firm.network, opening)
+    + undo.repriced.map(new_cost).join("")
+}
+
+fn new_cost(change: Repricing) -> Text {
+  "Order {change.at + 1} now costs {dollars(change.cost)}, not {dollars(change.old_cost)}.\n"
 }
 
 // Without a `wire` or a `hire`, a cut or a dismissal that still stands can fall on what was there

@@ -45,8 +45,11 @@ pub spec fn is_needed_by(book: [StandingOrder], unwanted: Int, at: Int) -> Bool 
 // The order at this position would have been refused without the one that's being taken back.
 pub data Dependent { at: Int, reason: Refusal }
 
-// `before` is the company as the undo found it.
-pub data Undo { order: Order, before: Company }
+// `at` is the order's position once the unwanted one has gone.
+pub data Repricing { at: Int, cost: i128, old_cost: i128 }
+
+// `before` is the company as the undo found it. `repriced` has the oldest order first.
+pub data Undo { order: Order, before: Company, repriced: List<Repricing> }
 
 // Leaves the book and the company as if only the other orders had been given. The later ones are
 // carried out again, since what they do, what they cost and whether they're possible all depend on
@@ -70,6 +73,7 @@ pub fn take_back(edit book: List<StandingOrder>, edit firm: Company, unwanted: I
   claim if fails Dependent { at, .. } { is_needed_by(book, unwanted, at) }
 
   var rebuilt = copy book[unwanted].before, later = List<StandingOrder>()
+  var repriced = List<Repricing>()
   for at in unwanted + 1..book.size {
     invariant are_same_orders(later, book[unwanted + 1..at])
     invariant identical(company_after(0, later, rebuilt), book[unwanted].before)
@@ -77,11 +81,15 @@ pub fn take_back(edit book: List<StandingOrder>, edit firm: Company, unwanted: I
 
     again = StandingOrder { ..book[at], before: rebuilt }
     rebuilt.carry_out(again.order) catch reason { fail Dependent { at, reason } }
+    if again.cost() != book[at].cost() {
+      repriced.push(Repricing { at: at - 1, cost: again.cost(), old_cost: book[at].cost() })
+    }
+
     later.push(again)
   }
 
   removed = book.remove(unwanted)
   book.truncate(unwanted)
   book.append(later)
-  Undo { order: removed.order, before: replace(edit firm, rebuilt) }
+  Undo { order: removed.order, before: replace(edit firm, rebuilt), repriced }
 }

@@ -290,12 +290,12 @@ test "a reserve with all needs no earlier order, and fits the wires that are lef
 
 test "poles are paid for by the order that now puts them up" {
   var session = after_typing(1, ["wire a c", "wire a c 2"])
-  expect session.answer_all(["undo 1", "orders", "undo 1"])
-    == taken_back(760) + "1. wire a c 2 ($140)\n" + taken_back(900)
+  expect session.answer("undo 1") == taken_back(760) + "Order 1 now costs $140, not $120.\n"
+  expect session.answer_all(["orders", "undo 1"]) == "1. wire a c 2 ($140)\n" + taken_back(900)
 
   _ = session.answer_all(["wire a c", "cut a c", "wire a c"])
-  expect session.answer_all(["undo 2", "orders"])
-    == taken_back(760) + "1. wire a c ($80)\n2. wire a c ($60)\n"
+  expect session.answer("undo 2") == taken_back(760) + "Order 2 now costs $60, not $80.\n"
+  expect session.answer("orders") == "1. wire a c ($80)\n2. wire a c ($60)\n"
 }
 
 test "an undo is refused if the poles that later orders would need couldn't be paid for" {
