@@ -1,4 +1,4 @@
-import ./helpers { mesh, route_of, with_every_detour }
+import ./helpers { calls_as_listed, mesh, route_of, with_every_detour, with_reserves }
 import ./people { residents }
 import ./switchboard { Switchboard }
 import ./valley { Link }
@@ -33,6 +33,58 @@ test "there's a warning just when some call would be lost with the whole valley 
   }
 
   expect dead_ends(network).is_empty() != is_any_lost
+}
+
+type UpToTwo = Int where 0 <= it <= 2
+
+// The warning that begins with these words, on one line, or nothing if it has no calls.
+fn sentence(start: Str, calls: [(Village, Village)]) -> List<Text> {
+  if calls.is_empty() { [] } else { ["{start} from {calls_as_listed(calls)}."] }
+}
+
+test "the warnings cover each call that would be lost on an idle network, and no other" (
+  circuits: [UpToTwo; 15],
+  reserves: [UpToTwo; 15],
+  dismissed: [Village?; 2],
+  detours: List<List<Village>>,
+  has_every_detour: Bool,
+) {
+  var network = if has_every_detour { with_every_detour(mesh(0, 1)) } else { mesh(0, 1) }
+  for link in Link.all { network.set_circuits(link, circuits[Int(link)]) }
+  network = with_reserves(network, link => reserves[Int(link)])
+  unstaffed = Village.all.filter(village => dismissed.has(village))
+  for village in unstaffed { network.set_operators(village, 0) }
+  for stops in detours {
+    detour = Route.through(Set.of(stops).keys()) else continue
+    if not detour.is_detour() { continue }
+    listed = [detour] + network.detours_for(detour.from(), detour.to())
+    network.set_detours(detour.from(), detour.to(), listed)
+  }
+
+  var unwired = List<(Village, Village)>(), cut_off = List<(Village, Village)>()
+  for from in Village.all {
+    for to in Village.all {
+      var board = Switchboard.new(network)
+      attempt = board.place(residents(from)[0], residents(to)[1])
+      has_unstaffed_end = unstaffed.has(from) or unstaffed.has(to)
+      if attempt.outcome is not :lost {
+        expect not has_unstaffed_end
+      } else if attempt.blocked.all(blocked => blocked.obstacle is :no_wire(_)) {
+        unwired.push((from, to))
+      } else if not has_unstaffed_end {
+        cut_off.push((from, to))
+      }
+    }
+  }
+
+  var expected = sentence("No wire or route yet for calls", unwired)
+  if not unstaffed.is_empty() {
+    names = unstaffed.map(village => village.title).join(", ")
+    expected.push("No operator at {names}, so no call can begin, end or pass there.")
+  }
+
+  expected += sentence("However quiet it is, no call can get through", cut_off)
+  expect dead_ends(network).lines().join(" ") == expected.join(" ")
 }
 
 test "what the player typed can't send escapes to the terminal" {
