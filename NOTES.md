@@ -28,6 +28,8 @@
 12. `orders` lists just the orders that were accepted this month and haven't been taken back.
 13. The cash that an `undo` returns is that order's listed cost, adjusted by just the changes that it
     prints.
+14. A call between two villages that would be lost on an idle network is always covered by a warning,
+    and no other call is.
 
 ## Other rules
 - The game ends after twelve months, with a verdict on how many households subscribe. It ends early
@@ -51,7 +53,10 @@
 - Taking back a `wire` or a `hire` names a wire or exchange that's below its start of the month even
   if it was below it already. A lowered reserve is measured from just before the `undo`.
 - An exchange's last operator can be dismissed, and then it carries no calls. The briefing and
-  `routes` warn of that, as they do of calls that have no wired route.
+  `routes` warn of that, as they do of calls that have no wired route. They then name the calls
+  between two staffed villages that have a wired route, yet would be lost however quiet it is.
+- A wired route through an exchange with no operator is still a first choice, so a reserve can shut
+  the routes after it.
 - A call within one village needs an operator and no wire, and earns no toll.
 - Tolls are earned on all three sample days. The replay earns nothing, and changes nobody's mind.
 - Circuits that are released in a minute are free for the calls that begin in that minute.

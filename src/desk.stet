@@ -7,6 +7,7 @@ import ./network { Network, calls_per_operator }
 import ./order_book { Dependent, Repricing, StandingOrder, Undo }
 import ./prose { dollars, wrapped }
 import ./route { Route }
+import ./switchboard { Switchboard }
 import ./valley { Link, Village }
 
 pub fn help() -> Text {
@@ -216,7 +217,22 @@ fn missing_routes(network: Network) -> Text {
 fn missing_operators(network: Network) -> Text {
   unstaffed = Village.all.filter(village => network.operators(village) == 0)
   if unstaffed.is_empty() { return "" }
+  idle = Switchboard.new(network)
   wrapped("No operator at {titles(unstaffed, ", ")}, so no call can begin, end or pass there.")
+    + warning(
+      "However quiet it is, no call can get through",
+      (from, to) => is_cut_off(idle, from, to),
+    )
+}
+
+// Whether the call would be lost, though its villages have operators and a wired route between
+// them.
+fn is_cut_off(idle: Switchboard, from: Village, to: Village) -> Bool {
+  network = idle.network
+  network.operators(from) > 0
+    and network.operators(to) > 0
+    and not network.wired_routes(from, to).is_empty()
+    and idle.would_lose(from, to)
 }
 
 // Ends the sentence with the calls that it's about, as in "from A to B/C, C to A." It's empty if

@@ -1,6 +1,6 @@
 // The calls in progress on a network, and how the operators put a new one through.
 import ./network { Network }
-import ./people { Person }
+import ./people { Person, residents }
 import ./route { Route }
 import ./valley { Link, Village, link_count, village_count }
 
@@ -210,6 +210,12 @@ fn Switchboard.try_routes(self, routes: [Route], callee: Person) -> Attempt {
   }
 
   Attempt { blocked, outcome: :lost }
+}
+
+// Whether a call between these villages would find every route blocked, if it were placed now.
+pub fn Switchboard.would_lose(self, from: Village, to: Village) -> Bool {
+  anyone = residents(to)[0]  // The callee only matters once a route is clear.
+  @try_routes(@network.routes(from, to), anyone).outcome is :lost
 }
 
 spec fn has_wired_route(network: Network, passed_over: [BlockedRoute]) -> Bool {
