@@ -1,13 +1,7 @@
 # Notes
 
 ## Open questions
-- **Who pays for the poles when the order that put them up is taken back?** The next order that
-  strings that wire. After `wire a c` ($80) and `wire a c` ($60), `undo 1` returns $80, and the
-  order that's left now costs $80, so the cash rises by $60. Returning it all would make poles free.
-  The alternative is to refuse such an `undo`.
-- **What if a later order can't stand without the one that's taken back?** The `undo` is refused,
-  and names the first such order. After `wire a c 2` and then `reserve a c 2` or `cut a c`, order 2
-  has to go before order 1. For a reserve, the alternative is to lower it, as a cut does.
+None.
 
 ## Rules that must always hold
 1. A call holds one circuit on every link of its route, and releases them all when it ends.
@@ -48,8 +42,10 @@
 - A cut lowers a reserve only as far as the circuits that remain. Stringing never raises one.
 - After `undo 2`, the company is as if only the other orders had been typed. So a later `reserve`
   with `all` covers the wires that it would then have found, and a later `wire` pays for poles just
-  if it would then have had to. `orders` shows the new cost, and if the company couldn't have met
-  it, the `undo` is refused.
+  if it would then have had to. If the company couldn't have met the new cost, the `undo` is refused.
+- The next order on a wire pays for the poles of one that's taken back.
+- An `undo` that a later order needs is refused, and names the first such order. That holds even for
+  a reserve that has since been cleared.
 - Taking back a `wire` or a `hire` names a wire or exchange that's below its start of the month even
   if it was below it already. A lowered reserve is measured from just before the `undo`.
 - An exchange's last operator can be dismissed, and then it carries no calls. The briefing and

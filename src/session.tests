@@ -312,6 +312,12 @@ test "an order that a later one needs can't be taken back until that one has bee
   expect session.answer("undo 2") == taken_back(840)
 }
 
+test "a reserve still needs its wire after it has been cleared" {
+  var session = after_typing(1, ["wire a c 2", "reserve a c 2", "reserve a c 0"])
+  expect session.answer("undo 1").starts_with("You can't take back order 1: without it, order 2 ")
+  expect session.answer_all(["undo 2", "undo 1"]) == taken_back(760) + taken_back(900)
+}
+
 test "a reserve with all needs no earlier order, and fits the wires that are left" {
   var session = after_typing(1, ["wire a c", "wire a c 2", "wire b c", "reserve all all 2"])
   expect session.answer("undo 2")
