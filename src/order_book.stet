@@ -51,6 +51,29 @@ pub data Repricing { at: Int, cost: i128, old_cost: i128 }
 // `before` is the company as the undo found it. `repriced` has the oldest order first.
 pub data Undo { order: Order, before: Company, repriced: List<Repricing> }
 
+// Whether these are just the orders whose cost is different without the unwanted one, oldest first.
+// `book` is what's left of `was`.
+spec fn lists_new_costs(
+  repriced: [Repricing],
+  book: [StandingOrder],
+  was: [StandingOrder],
+  unwanted: Int,
+) -> Bool {
+  book.size < was.size
+    and (every change in repriced {
+      0 <= unwanted <= change.at < book.size
+        and change.cost == book[change.at].cost()
+        and change.old_cost == was[change.at + 1].cost()
+        and change.cost != change.old_cost
+    })
+    and (every at in 0..book.size {
+      if at >= unwanted and book[at].cost() != was[at + 1].cost() {
+        repriced.any(change => change.at == at)
+      }
+    })
+    and every i in 1..repriced.size { repriced[i - 1].at < repriced[i].at }
+}
+
 // Leaves the book and the company as if only the other orders had been given. The later ones are
 // carried out again, since what they do, what they cost and whether they're possible all depend on
 // what came before.
@@ -70,6 +93,14 @@ pub fn take_back(edit book: List<StandingOrder>, edit firm: Company, unwanted: I
     identical(book, old book) and identical(firm, old firm)
   }
 
+  // The cash that comes back is the order's cost, adjusted by just the changes that are reported.
+  claim if succeeds {
+    lists_new_costs(result.repriced, book, old book, unwanted)
+      and firm.cash - (old firm).cash
+        == (old book)[unwanted].cost()
+          + result.repriced.sum(change => change.old_cost - change.cost)
+  }
+
   claim if fails Dependent { at, .. } { is_needed_by(book, unwanted, at) }
 
   var rebuilt = copy book[unwanted].before, later = List<StandingOrder>()
@@ -78,6 +109,9 @@ pub fn take_back(edit book: List<StandingOrder>, edit firm: Company, unwanted: I
     invariant are_same_orders(later, book[unwanted + 1..at])
     invariant identical(company_after(0, later, rebuilt), book[unwanted].before)
     invariant accounts_for(later, rebuilt)
+    invariant lists_new_costs(repriced, book[..unwanted] + later, book, unwanted)
+    invariant rebuilt.cash - company_after(at, book, firm).cash
+      == book[unwanted].cost() + repriced.sum(change => change.old_cost - change.cost)
 
     again = StandingOrder { ..book[at], before: rebuilt }
     rebuilt.carry_out(again.order) catch reason { fail Dependent { at, reason } }
