@@ -5,9 +5,10 @@ import ./company { Company, DetourList, Order, Refusal }
 import ./day
 import ./network { Network, calls_per_operator }
 import ./order_book { Dependent, Repricing, StandingOrder, Undo }
+import ./people { Person }
 import ./prose { dollars, wrapped }
 import ./route { Route }
-import ./switchboard { Switchboard }
+import ./switchboard { Attempt, Switchboard, was_fairly_tried }
 import ./valley { Link, Village }
 
 pub fn help() -> Text {
@@ -233,6 +234,29 @@ fn is_cut_off(idle: Switchboard, from: Village, to: Village) -> Bool {
     and network.operators(to) > 0
     and not network.wired_routes(from, to).is_empty()
     and idle.would_lose(from, to)
+}
+
+// A call that's placed on an idle network is lost just if one of the three warnings is about it.
+pub proof fn warnings_cover_lost_calls(
+  idle: Switchboard,
+  caller: Person,
+  callee: Person,
+  attempt: Attempt,
+) {
+  require idle.calls.is_empty(), was_fairly_tried(idle.network, idle.calls, caller, callee, attempt)
+
+  spec from = caller.village()
+  spec to = callee.village()
+  claim (attempt.outcome is :lost)
+    == (idle.network.wired_routes(from, to).is_empty()
+      or idle.network.operators(from) == 0
+      or idle.network.operators(to) == 0
+      or is_cut_off(idle, from, to))
+
+  // So none is missed by looking only when some exchange has no operator.
+  claim if is_cut_off(idle, from, to) {
+    any village: Village { idle.network.operators(village) == 0 }
+  }
 }
 
 // Ends the sentence with the calls that it's about, as in "from A to B/C, C to A." It's empty if

@@ -212,8 +212,28 @@ fn Switchboard.try_routes(self, routes: [Route], callee: Person) -> Attempt {
   Attempt { blocked, outcome: :lost }
 }
 
+spec fn has_no_clear_route(network: Network, calls: [Call], routes: [Route]) -> Bool {
+  every at, route in routes {
+    not is_clear(network, calls, route, is_later_route(network, routes, at))
+  }
+}
+
 // Whether a call between these villages would find every route blocked, if it were placed now.
 pub fn Switchboard.would_lose(self, from: Village, to: Village) -> Bool {
+  claim result == has_no_clear_route(@network, @calls, @network.routes(from, to))
+
+  // With nobody on the telephone, only a missing operator can block the first choice.
+  claim if result and @calls.is_empty() and not @network.wired_routes(from, to).is_empty() {
+    any village: Village { @network.operators(village) == 0 }
+  } by {
+    spec routes = @network.routes(from, to)
+    if routes.find_where(route => route.links.all(link => @network.circuits(link) > 0))
+        is some(first) {
+      prove not is_later_route(@network, routes, first)
+      prove not has_room(@network, @calls, routes[first])
+    }
+  }
+
   anyone = residents(to)[0]  // The callee only matters once a route is clear.
   @try_routes(@network.routes(from, to), anyone).outcome is :lost
 }
