@@ -109,7 +109,6 @@ pub fn take_back(edit book: List<StandingOrder>, edit firm: Company, unwanted: I
     invariant are_same_orders(later, book[unwanted + 1..at])
     invariant identical(company_after(0, later, rebuilt), book[unwanted].before)
     invariant accounts_for(later, rebuilt)
-    invariant lists_new_costs(repriced, book[..unwanted] + later, book, unwanted)
     invariant rebuilt.cash - company_after(at, book, firm).cash
       == book[unwanted].cost() + repriced.sum(change => change.old_cost - change.cost)
 

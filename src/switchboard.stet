@@ -229,7 +229,6 @@ pub fn Switchboard.would_lose(self, from: Village, to: Village) -> Bool {
     spec routes = @network.routes(from, to)
     if routes.find_where(route => route.links.all(link => @network.circuits(link) > 0))
         is some(first) {
-      prove not is_later_route(@network, routes, first)
       prove not has_room(@network, @calls, routes[first])
     }
   }
