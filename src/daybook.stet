@@ -21,7 +21,8 @@ fn Filter.passes(self, entry: Entry) -> Bool {
 // Lists the tries that pass all of the filters.
 pub fn calls(month: MonthResult, kind: DayKind, filters: [Filter]) -> Text {
   entries = month.day(kind).entries
-  chosen = entries.filter(entry => filters.all(filter => filter.passes(entry)))
+  wanted = Set.of(filters)  // A village looks through all of a try's routes, so repeats are slow.
+  chosen = entries.filter(entry => wanted.all(filter => filter.passes(entry)))
   chosen.map(tell).join("")
     + "{kind.title} in {month.forecast.month.title}: {chosen.size} of {entries.size} tries shown.\n"
 }

@@ -43,3 +43,19 @@ if grep '^  *[A-F-]*\([A-F]\)[A-F-]*\1' lost; then exit 1; fi
 
 named=$(grep -c 'Ashby-Bramley circuits reserved' reserved)
 test "$(grep -c "^Turned away by reserves: Ashby-Bramley $named," reserved)" = 2
+
+# Every lost call tried a route through Foxley, unless it was within another village. Naming Foxley
+# five million times takes under a second, and would take a minute if each went through the routes.
+{
+  until_december
+  printf 'run\ncalls gossip lost'
+  yes ' f' | head -n 5000000 | tr -d '\n'
+  echo
+} > orders
+
+timeout 30 "$PROGRAM" --seed 1 < orders | sed '1,/^The game is over/d' > picked
+test "$(grep -c ' rings ' picked)" = $((calls - $(grep -c '^ *[A-E]: no operator' lost || true)))
+
+# With no operator at the hub and every circuit reserved, only a first choice that avoids it works.
+{ until_december; printf '%s\n' 'dismiss c 12' 'reserve all all 9' map; } | "$PROGRAM" --seed 1 > map
+grep -q '^However quiet it is, no call can get through from ' map
