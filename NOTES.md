@@ -20,10 +20,10 @@ None.
 11. Taking back all of a month's orders leaves the company just as the month began, whichever went
     first.
 12. `orders` lists just the orders that were accepted this month and haven't been taken back.
-13. The cash that an `undo` returns is that order's listed cost, adjusted by just the changes that it
-    prints.
-14. A call between two villages that would be lost on an idle network is always covered by a warning,
-    and no other call is.
+13. The cash that an `undo` returns is that order's listed cost, adjusted by just the changes that
+    it prints.
+14. A call between two villages that would be lost on an idle network is always covered by a
+    warning, and no other call is.
 
 ## Other rules
 - The game ends after twelve months, with a verdict on how many households subscribe. It ends early
@@ -42,7 +42,8 @@ None.
 - A cut lowers a reserve only as far as the circuits that remain. Stringing never raises one.
 - After `undo 2`, the company is as if only the other orders had been typed. So a later `reserve`
   with `all` covers the wires that it would then have found, and a later `wire` pays for poles just
-  if it would then have had to. If the company couldn't have met the new cost, the `undo` is refused.
+  if it would then have had to. If the company couldn't have met the new cost, the `undo` is
+  refused.
 - The next order on a wire pays for the poles of one that's taken back.
 - An `undo` that a later order needs is refused, and names the first such order. That holds even for
   a reserve that has since been cleared.

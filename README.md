@@ -64,17 +64,23 @@ news and starting subscribers, and sets the calls lost beside those that you rea
 shows the wires and exchanges as the report would have. It's free and changes nothing, so you can
 still `undo` what didn't pay.
 
+### Calls that can't get through
+The briefing and `routes` warn of calls that have no wired route, and of exchanges with no operator.
+An empty exchange can cut off other villages too, if their calls have to pass through it or a
+reserve shuts their later routes. "However quiet it is, no call can get through from A to D" names
+those.
+
 ### Taking back an order
 `orders` lists the month's orders, oldest first, as in `2. wire B C 2 ($105)`. `undo 2` leaves the
 company as if you had typed only the others, and the later ones move up a number. So a list or a
 reserve that it set goes back to what it was, unless a later order set it again. If it paid for
 poles that a later order needs, that order now pays for them. The `undo` names each order whose cost
-has gone up or down, as in "Order 1 now costs $80, not $60." You get back the listed cost, adjusted by
-just those changes.
+has gone up or down, as in "Order 1 now costs $80, not $60." You get back the listed cost, adjusted
+by just those changes.
 
 Without a `wire` or a `hire`, a `cut` or a `dismiss` that still stands can fall on what you already
-had. The `undo` says so if that wire or exchange is left with fewer than it began the month with, and
-if the wire's reserve is lowered.
+had. The `undo` says so if that wire or exchange is left with fewer than it began the month with,
+and if the wire's reserve is lowered.
 
 If a later order would have been refused without it, as a `cut` is without its `wire`, the `undo` is
 refused and names that order. Take that one back first. No `undo` reaches past a `run`.
@@ -96,6 +102,9 @@ never crashes or hangs.
   lost only if every route was blocked, and is engaged only if the callee is on a call.
 - A call on a later route leaves each of its wires with at least its reserve free, and no reserve
   blocks a first choice.
+- With nobody else on the telephone, a call is lost just if it has no wired route, has no operator
+  at one end, or is one that "However quiet it is" is about. There's none of the last kind while
+  every exchange has an operator. That the printed warnings name those calls is only tested.
 
 **Orders**
 - An accepted order is charged at its price, changes the circuits, reserves, operators or lists that
@@ -116,9 +125,11 @@ never crashes or hangs.
   each of them possible and paid for. So once they've all been taken back, whichever went first,
   it's just as the month began.
 - Plain `undo` puts the company back as it would be without the latest order. Any other listed order
-  can be taken back too, unless a later one would be impossible without it. The later ones are
-  priced afresh, so what you get back can differ from what the order cost. An `undo` that's refused
+  can be taken back too, unless a later one would be impossible without it. An `undo` that's refused
   changes nothing.
+- An `undo` finds just the standing orders whose cost has changed, oldest first, with their old and
+  new costs. The cash that it returns is the order's cost, adjusted by just those changes. Printing
+  them, and what it says of a wire, a reserve or an exchange, is only tested.
 - Orders and `undo` leave the subscribers, the calendar and the last report alone. `orders`, `map`,
   `routes`, `report`, `trial`, `calls` and `help` change nothing.
 
@@ -145,7 +156,10 @@ never crashes or hangs.
 - What the proofs take as given: who lives where, who is a founder, who is whose friend, and how
   many calls an operator minds.
 - That the command that's carried out is the one that you typed. Generated orders and undos are
-  checked against a separate ledger, and generated `route` commands against a plain table.
+  checked against a separate ledger, and generated `route` commands against a plain table. So are
+  each accepted `undo`'s answer, and the lists that a `route` says it has emptied.
+- On generated networks, the warnings are checked against a call between each two villages, and what
+  a village picks against the printed routes and the losses that are blamed on its exchange.
 - The report's figures, and everything that's printed. Generated days are played again without all
   that the report calls "never needed", and have to go the same way. With reserves, that's tried on
   one wire at a time, down to its last circuit, and cutting any more has to change a try.
