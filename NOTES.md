@@ -1,8 +1,5 @@
 # Notes
 
-## Open questions
-None.
-
 ## Rules that must always hold
 1. A call holds one circuit on every link of its route, and releases them all when it ends.
 2. No wire carries more calls than it has circuits, no exchange carries more than its operators can
@@ -37,16 +34,15 @@ None.
 - An alternative that's listed twice, or that suits none of the calls, refuses the whole command.
   One that isn't wired yet is accepted, and marked.
 - A reserve is for calls both ways, and lasts from month to month. Setting one is a free order.
-- Reserving more than a wire has is refused. With `all`, each strung wire that's covered reserves
-  the count, or all its circuits if it has fewer.
-- A cut lowers a reserve only as far as the circuits that remain. Stringing never raises one.
-- After `undo 2`, the company is as if only the other orders had been typed. So a later `reserve`
-  with `all` covers the wires that it would then have found, and a later `wire` pays for poles just
-  if it would then have had to. If the company couldn't have met the new cost, the `undo` is
-  refused.
-- The next order on a wire pays for the poles of one that's taken back.
-- An `undo` that a later order needs is refused, and names the first such order. That holds even for
-  a reserve that has since been cleared.
+- A reserve has to fit its wire. Reserving more is refused, though with `all`, each strung wire
+  that's covered reserves as much of the count as it can. A cut lowers a reserve only as far as the
+  circuits that remain, and stringing never raises one.
+- Poles are paid for by whichever `wire` finds its link with no circuits. So they're paid for again
+  once the last circuit has been cut, and an `undo` can move their cost from one order to another.
+- After `undo 2`, the company is as if only the other orders had been typed, so a later `reserve`
+  with `all` covers the wires that it would then have found. If a later order would then have been
+  refused, even for its new cost, the `undo` is refused and names the first such order. That holds
+  even for a reserve that has since been cleared.
 - Taking back a `wire` or a `hire` names a wire or exchange that's below its start of the month even
   if it was below it already. A lowered reserve is measured from just before the `undo`.
 - An exchange's last operator can be dismissed, and then it carries no calls. The briefing and
@@ -89,4 +85,3 @@ None.
 - A subscriber who made no calls recommends the telephone too, and never leaves.
 - The report credits a new subscriber to all the friends who recommended it, however many it took.
 - Each village has six founders, who subscribe from the start and never leave.
-- Cutting a link's last circuit takes its poles down too, so they'd have to be paid for again.
