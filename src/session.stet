@@ -15,9 +15,9 @@ const game_over = "The game is over. You can still look around, or type \"quit\"
 
 pub type Session {
   seed: Int,
-  game: Game,
-  orders: List<StandingOrder> = [],  // This month's, oldest first.
-  last_month: MonthResult? = none,
+  pub readonly game: Game,
+  pub readonly orders: List<StandingOrder> = [],  // This month's, oldest first.
+  pub readonly last_month: MonthResult? = none,
   pub readonly has_quit: Bool = false,
 }
   claim accounts_for(@orders, @game.company)

@@ -1,7 +1,6 @@
 import ./company { Company }
-import ./helpers { calls_as_listed, route_of }
-import ./route { Route }
-import ./valley { Link, Village }
+import ./features/player { after_typing, answer_all, taken_back, with_hub, with_second_choices }
+import ./valley { Village }
 
 test "an order is confirmed with its cost" {
   var session = Session.new(1)
@@ -64,14 +63,14 @@ test "the last month's report and calls can be read once it has been played" {
 test "a village picks the lost calls that the report blames on its exchange" {
   var session = Session.new(1)
   for village in ["a", "b", "d", "e", "f"] { _ = session.answer("wire {village} c 3") }
-  expect session.answer_all(["route all all via c", "run"])
+  expect answer_all(edit session, ["route all all via c", "run"])
     .contains("no operator free at Coldwell (27 of")
 
   lost = session.answer("calls gossip lost c")
   expect lost.ends_with("Gossip day in January: 27 of 320 tries shown.\n")
   expect lost.count("no operator free at Coldwell. Gives up") == 27
   expect session.answer("calls gossip lost a").ends_with(": 5 of 320 tries shown.\n")
-  expect session.answer_all(["calls gossip lost a b", "calls market lost c 11"]).lines() == [
+  expect answer_all(edit session, ["calls gossip lost a b", "calls market lost c 11"]).lines() == [
     "11:45 Daniel Garland (A) rings Bert Vane (B) with the news, try 3",
     "        A-B: no Ashby-Bramley wire",
     "        A-C-B: no operator free at Coldwell. Gives up",
@@ -112,7 +111,7 @@ test "the player is warned of a hub that has no operator" {
 
 test "the player is warned when a reserve shuts the only route that has operators" {
   var session = with_hub(1)
-  _ = session.answer_all(["wire a b", "wire b d", "route a d via b or c", "dismiss b"])
+  _ = answer_all(edit session, ["wire a b", "wire b d", "route a d via b or c", "dismiss b"])
   unstaffed = "No operator at Bramley, so no call can begin, end or pass there.\n"
   cut_off = "However quiet it is, no call can get through from A to D.\n"
   expect session.answer("routes").ends_with(unstaffed)
@@ -126,7 +125,7 @@ test "the player is warned when a reserve shuts the only route that has operator
 test "the player is told which staffed villages an empty hub cuts off" {
   var session = Session.new(3)
   for village in ["a", "b", "d", "e", "f"] { _ = session.answer("wire {village} c 1") }
-  _ = session.answer_all(["route all all via c", "dismiss c"])
+  _ = answer_all(edit session, ["route all all via c", "dismiss c"])
   expect session.answer("map").lines().last_items(4) == [
     "No operator at Coldwell, so no call can begin, end or pass there.",
     "However quiet it is, no call can get through from A to B/D/E/F, B to A/D/E/F, D",
@@ -134,7 +133,7 @@ test "the player is told which staffed villages an empty hub cuts off" {
     "What are your orders?",
   ]
 
-  _ = session.answer_all(["wire a b", "dismiss f"])
+  _ = answer_all(edit session, ["wire a b", "dismiss f"])
   expect session.answer("map").lines().last_items(4) == [
     "No operator at Coldwell, Foxley, so no call can begin, end or pass there.",
     "However quiet it is, no call can get through from A to D/E, B to D/E, D to",
@@ -156,28 +155,22 @@ test "a route with via says which lists it has emptied" {
   rewrote_five = rewrote_all.replace("30", "5")
   expect session.answer("route all all via c")
     == rewrote_all + "That leaves no alternatives for calls from A to C.\n"
-  expect session.answer_all(["undo", "route c all via b", "route all all via d or e"])
+  expect answer_all(edit session, ["undo", "route c all via b", "route all all via d or e"])
     == taken_back(900) + rewrote_five + rewrote_all
   expect session.answer("route all all via c").lines()[1..] == [
     "That leaves no alternatives for calls from A to C, B to C, C to A/B/D/E/F, D to",
     "C, E to C, F to C.",
   ]
-  expect session.answer_all(["route all all via c", "route a all none"])
+  expect answer_all(edit session, ["route all all via c", "route a all none"])
     == rewrote_all + rewrote_five
   _ = session.answer("route c a via b")
   expect session.answer("route all all via c or b") == rewrote_all
 }
 
-fn Session.answer_all(edit self, lines: [Str]) -> Text {
-  var replies = ""
-  for line in lines { replies += @answer(line) }
-  replies
-}
-
 test "orders lists what was accepted, with its cost, and changes nothing" {
   var session = Session.new(1)
   expect session.answer("orders") == "No orders stand this month.\n"
-  _ = session.answer_all([
+  _ = answer_all(edit session, [
     "wire A C 2", "wire B C 2", "  hire   Coldwell ", "wire a e 40", "route A B via C",
   ])
   unlisted = copy session
@@ -190,7 +183,7 @@ test "orders lists what was accepted, with its cost, and changes nothing" {
   expect session.answer("orders all") == "Write it like this: orders\n"
   expect session.orders == unlisted.orders and session.game.company == unlisted.game.company
 
-  _ = session.answer_all(["undo", "undo", "undo"])
+  _ = answer_all(edit session, ["undo", "undo", "undo"])
   expect session.answer("orders") == "1. wire A C 2 ($140)\n"
   _ = session.answer("run")
   expect session.answer("orders") == "No orders stand this month.\n"
@@ -209,14 +202,6 @@ test "an order is listed with its own capitals and commas, and wraps as a route 
   ]
 }
 
-fn after_typing(seed: Int, lines: [Str]) -> Session {
-  var session = Session.new(seed)
-  _ = session.answer_all(lines)
-  session
-}
-
-fn taken_back(cash: Int) -> Text { "The order is taken back. The company has ${cash}.\n" }
-
 test "undo with a number takes back that order alone, and the later ones move up" {
   var session = after_typing(1, ["wire A C 2", "wire B C 2", "hire Coldwell", "route A B via C"])
   expect session.answer("undo 2") == taken_back(740)
@@ -226,14 +211,14 @@ test "undo with a number takes back that order alone, and the later ones move up
     == after_typing(1, ["wire A C 2", "hire Coldwell", "route A B via C"]).game.company
 
   // Order 2 doesn't come back.
-  expect session.answer_all(["undo", "undo"]) == taken_back(740) + taken_back(760)
+  expect answer_all(edit session, ["undo", "undo"]) == taken_back(740) + taken_back(760)
 }
 
 test "undo says what's wrong with its number" {
   var session = Session.new(2)
   expect session.answer("undo 1") == "There's no order 1 this month. Type \"orders\" to see them.\n"
   _ = session.answer("hire c")
-  expect session.answer_all([
+  expect answer_all(edit session, [
     "undo 2", "undo 7", "undo 0", "undo two", "undo 1 2", "orders", "undo 1", "orders",
   ]).lines()
     == [
@@ -252,7 +237,8 @@ test "a list goes back to what it was, unless a later order set it again" {
   var session = after_typing(3, ["route a d via b", "route a all via c", "route a d via f e"])
   var last_alone = after_typing(3, ["route a d via f e"])
   for line in ["undo 2", "undo 1"] {
-    expect session.answer_all([line, "routes"]) == taken_back(900) + last_alone.answer("routes")
+    expect answer_all(edit session, [line, "routes"])
+      == taken_back(900) + last_alone.answer("routes")
   }
 
   expect session.answer("undo") == taken_back(900) and session.game.company == Company.new()
@@ -262,12 +248,12 @@ test "a list goes back to what it was, unless a later order set it again" {
 test "a reserve goes back to what it was, unless a later order set it again" {
   var session = after_typing(4, ["wire a c 3", "run"])
   opening = copy session.game.company
-  _ = session.answer_all(["reserve a c 2", "hire c", "reserve a c 1", "hire c 2"])
+  _ = answer_all(edit session, ["reserve a c 2", "hire c", "reserve a c 1", "hire c 2"])
   expect session.answer("undo 1") == taken_back(641)
   expect session.answer("routes").lines()[1] == "Reserved: Ashby-Coldwell 1 of 3."
   expect session.answer("undo 2") == taken_back(641)
   expect not session.answer("routes").contains("Reserved")
-  expect session.answer_all(["undo 1", "orders", "undo", "undo 1"]).lines() == [
+  expect answer_all(edit session, ["undo 1", "orders", "undo", "undo 1"]).lines() == [
     "The order is taken back. The company has $661.",
     "1. hire c 2 ($40)",
     "The order is taken back. The company has $701.",
@@ -278,21 +264,22 @@ test "a reserve goes back to what it was, unless a later order set it again" {
 
 test "taking back a cut or a dismissal restores the circuits, their reserve or the staff" {
   var session = with_hub(5)
-  _ = session.answer_all([each("", "reserve a c 2"), "run"])
+  _ = answer_all(edit session, [each("", "reserve a c 2"), "run"])
   var last_alone = copy session
-  _ = session.answer_all(["cut a c", "dismiss f", "wire d e"]) + last_alone.answer("wire d e")
-  expect session.answer_all(["undo 1", "undo 1", "orders"])
+  _ = answer_all(edit session, ["cut a c", "dismiss f", "wire d e"]) + last_alone.answer("wire d e")
+  expect answer_all(edit session, ["undo 1", "undo 1", "orders"])
     == taken_back(240) + taken_back(240) + "1. wire d e ($80)\n"
   expect session.game.company == last_alone.game.company
 }
 
 test "a trial and the month go as if the order that was taken back had never been given" {
   var session = with_hub(1), never_given = with_hub(1)
-  _ = session.answer_all(["run", "wire a e", "hire c", "wire a b", "trial"])
-  _ = never_given.answer_all(["run", "hire c", "wire a b"])
+  _ = answer_all(edit session, ["run", "wire a e", "hire c", "wire a b", "trial"])
+  _ = answer_all(edit never_given, ["run", "hire c", "wire a b"])
   expect session.answer("undo 1") == taken_back(241)
   expect session.answer("trial").lines()[4] == "Gossip day  19 of 170     23 of 183"
-  expect session.answer_all(["trial", "run"]) == never_given.answer_all(["trial", "run"])
+  expect answer_all(edit session, ["trial", "run"])
+    == answer_all(edit never_given, ["trial", "run"])
   expect session.answer("undo 1").starts_with("There's no order 1 this month.")
 }
 
@@ -315,7 +302,7 @@ test "an order that a later one needs can't be taken back until that one has bee
 test "a reserve still needs its wire after it has been cleared" {
   var session = after_typing(1, ["wire a c 2", "reserve a c 2", "reserve a c 0"])
   expect session.answer("undo 1").starts_with("You can't take back order 1: without it, order 2 ")
-  expect session.answer_all(["undo 2", "undo 1"]) == taken_back(760) + taken_back(900)
+  expect answer_all(edit session, ["undo 2", "undo 1"]) == taken_back(760) + taken_back(900)
 }
 
 test "a reserve with all needs no earlier order, and fits the wires that are left" {
@@ -330,16 +317,17 @@ test "a reserve with all needs no earlier order, and fits the wires that are lef
 test "poles are paid for by the order that now puts them up" {
   var session = after_typing(1, ["wire a c", "wire a c 2"])
   expect session.answer("undo 1") == taken_back(760) + "Order 1 now costs $140, not $120.\n"
-  expect session.answer_all(["orders", "undo 1"]) == "1. wire a c 2 ($140)\n" + taken_back(900)
+  expect answer_all(edit session, ["orders", "undo 1"])
+    == "1. wire a c 2 ($140)\n" + taken_back(900)
 
-  _ = session.answer_all(["wire a c", "cut a c", "wire a c"])
+  _ = answer_all(edit session, ["wire a c", "cut a c", "wire a c"])
   expect session.answer("undo 2") == taken_back(760) + "Order 2 now costs $60, not $80.\n"
   expect session.answer("orders") == "1. wire a c ($80)\n2. wire a c ($60)\n"
 }
 
 test "an undo is refused if the poles that later orders would need couldn't be paid for" {
   var session = after_typing(1, ["wire a c"])
-  for _ in 0..5 { _ = session.answer_all(["wire a c", "cut a c"]) }
+  for _ in 0..5 { _ = answer_all(edit session, ["wire a c", "cut a c"]) }
   expect session.answer("hire a 26").ends_with("which leaves $0.\n")
   expect session.answer("undo 1").lines() == [
     "You can't take back order 1: without it, order 12 would cost $520, and the",
@@ -350,7 +338,7 @@ test "an undo is refused if the poles that later orders would need couldn't be p
 
 test "an undo says when it takes down last month's wire and its reserve" {
   var session = after_typing(1, ["wire a c 2", "reserve a c 2", "run", "wire a c 2", "cut a c 2"])
-  expect session.answer_all(["undo 1", "orders", "undo"]).lines() == [
+  expect answer_all(edit session, ["undo 1", "orders", "undo"]).lines() == [
     "The order is taken back. The company has $767.",
     "Ashby-Coldwell now has 0 circuits, and began the month with 2.",
     "Ashby-Coldwell now reserves 0 of 0 circuits.",
@@ -366,7 +354,7 @@ test "an undo says when it leaves an exchange with fewer operators than it began
     == taken_back(900) + "Coldwell now has 0 operators, and began the month with 1.\n"
   expect session.answer("undo") == taken_back(900)
 
-  _ = session.answer_all(["hire c 2", "dismiss c", "hire c"])
+  _ = answer_all(edit session, ["hire c 2", "dismiss c", "hire c"])
   expect session.answer("undo 3") == taken_back(860)
   _ = session.answer("hire c")
   expect session.answer("undo 1") == taken_back(880)
@@ -381,12 +369,12 @@ test "an undo says when it lowers a reserve that was set this month" {
 test "an undo names each order whose cost has changed, by its new number" {
   var session = after_typing(1, ["wire a c", "wire a c"])
   expect session.answer("undo 1") == taken_back(820) + "Order 1 now costs $80, not $60.\n"
-  _ = session.answer_all(["cut a c", "wire a c"])
+  _ = answer_all(edit session, ["cut a c", "wire a c"])
   expect session.answer("undo 2") == taken_back(760) + "Order 2 now costs $60, not $80.\n"
   expect session.answer("undo") == taken_back(820)
 
-  _ = session.answer_all(["wire a c", "cut a c", "wire a c", "cut a c"])
-  expect session.answer_all(["undo 1", "orders"]).lines() == [
+  _ = answer_all(edit session, ["wire a c", "cut a c", "wire a c", "cut a c"])
+  expect answer_all(edit session, ["undo 1", "orders"]).lines() == [
     "The order is taken back. The company has $740.",
     "Order 1 now costs $80, not $60.",
     "Order 3 now costs $80, not $60.",
@@ -399,8 +387,8 @@ test "an undo names each order whose cost has changed, by its new number" {
 
 test "an undo gives the wire, then its reserve, and then the new costs" {
   var session = after_typing(2, ["wire a c 2", "reserve a c 2", "run"])
-  _ = session.answer_all(["wire a c", "cut a c 2", "wire a c"])
-  expect session.answer_all(["undo 1", "orders"]).lines() == [
+  _ = answer_all(edit session, ["wire a c", "cut a c 2", "wire a c"])
+  expect answer_all(edit session, ["undo 1", "orders"]).lines() == [
     "The order is taken back. The company has $687.",
     "Ashby-Coldwell now has 1 circuit, and began the month with 2.",
     "Ashby-Coldwell now reserves 0 of 1 circuit.",
@@ -414,7 +402,7 @@ test "a reserve is confirmed, listed before the warnings, taken back and cleared
   var session = Session.new(1)
   _ = session.answer("wire a c 3")
   unreserved = session.answer("routes")
-  expect session.answer_all(["reserve c a", "reserve a c 2", "routes", "undo"]).lines() == [
+  expect answer_all(edit session, ["reserve c a", "reserve a c 2", "routes", "undo"]).lines() == [
     "Ashby-Coldwell now reserves 1 of 3 circuits.",
     "Ashby-Coldwell now reserves 2 of 3 circuits.",
     "Every exchange tries only the direct line.",
@@ -445,7 +433,7 @@ test "with all, each strung wire that's covered reserves as much of the count as
   var session = Session.new(1)
   expect session.answer("reserve all all")
     == "Set the reserve on 0 wires. Type \"routes\" to see them.\n"
-  _ = session.answer_all(["wire a c 3", "wire a b 1", "wire c d 2"])
+  _ = answer_all(edit session, ["wire a c 3", "wire a b 1", "wire c d 2"])
   expect session.answer("reserve all all 2").starts_with("Set the reserve on 3 wires.")
   expect session.answer("routes").lines()[1..3]
     == ["Reserved: Ashby-Bramley 1 of 1, Ashby-Coldwell 2 of 3, Coldwell-Dunmere 2 of", "  2."]
@@ -464,23 +452,9 @@ test "with all, each strung wire that's covered reserves as much of the count as
   }
 }
 
-fn with_hub(seed: Int) -> Session {
-  var session = Session.new(seed)
-  for village in ["a", "b", "d", "e", "f"] { _ = session.answer("wire c {village} 2") }
-  _ = session.answer("route all all via c")
-  session
-}
-
-fn with_second_choices() -> Session {
-  var session = with_hub(1)
-  for ends in ["a b", "b d", "d e", "c d"] { _ = session.answer("wire {ends}") }
-  _ = session.answer("route all all via c or b or d")
-  session
-}
-
 test "the calls and the report name the reserves that turned tries away" {
   var session = with_second_choices()
-  expect session.answer_all(["reserve all all", "run"]).contains("""
+  expect answer_all(edit session, ["reserve all all", "run"]).contains("""
     Dunmere-Elmstead          1     1   93%       0%     1
     Turned away by reserves: Ashby-Bramley 7, Bramley-Coldwell 2, Bramley-Dunmere
       27, Dunmere-Elmstead 5.
@@ -491,12 +465,12 @@ test "the calls and the report name the reserves that turned tries away" {
 test "reserves change nothing where every call has one wired route" {
   var reserved = with_hub(3), plain = with_hub(3)
   expect reserved.answer("reserve c all 2").starts_with("Set the reserve on 5 wires.")
-  expect reserved.answer_all(["run", "run"]) == plain.answer_all(["run", "run"])
+  expect answer_all(edit reserved, ["run", "run"]) == answer_all(edit plain, ["run", "run"])
 }
 
 test "a trial sets the month as it was played beside the network as it stands" {
   var session = with_second_choices()
-  _ = session.answer_all(["run", "reserve all all"])
+  _ = answer_all(edit session, ["run", "reserve all all"])
   expect session.answer("trial").lines()[..8] == [
     "January's days again, on the network as it stands:",
     "Calls lost  As played  As it stands",
@@ -511,7 +485,7 @@ test "a trial sets the month as it was played beside the network as it stands" {
 
 test "a trial has this month's wires and routes, and leaves them to be taken back" {
   var session = Session.new(2)
-  _ = session.answer_all(["wire a c 1", "run", "wire b c 2", "wire c e 2"])
+  _ = answer_all(edit session, ["wire a c 1", "run", "wire b c 2", "wire c e 2"])
   var untried = copy session
   _ = session.answer("route all all via c")
   expect session.answer("trial").lines()[2..6] == [
@@ -521,7 +495,7 @@ test "a trial has this month's wires and routes, and leaves them to be taken bac
     "Chief cause of lost calls: no Dunmere-Foxley wire (31 of 158).",
   ]
   expect session.answer("undo") == "The order is taken back. The company has $621.\n"
-  expect session.answer_all(["report", "run"]) == untried.answer_all(["report", "run"])
+  expect answer_all(edit session, ["report", "run"]) == answer_all(edit untried, ["report", "run"])
 }
 
 // The chief cause, the wires and the exchanges of a report or a trial.
@@ -537,8 +511,8 @@ test "a trial finds what the report would have, had the orders come a month soon
   var early = copy late
   orders =
     each("", "reserve all all;cut c d", "hire c;dismiss b;route a all none").split(';').list()
-  _ = late.answer("run") + late.answer_all(orders)
-  _ = early.answer_all(orders) + early.answer("run")
+  _ = late.answer("run") + answer_all(edit late, orders)
+  _ = answer_all(edit early, orders) + early.answer("run")
 
   found = findings(late.answer("trial"))
   expect found.size == 3 and found == findings(early.answer("report"))
@@ -607,239 +581,6 @@ test "any play is answered in whole lines that fit a terminal" (seed: Int, moves
   }
 }
 
-type Few = Int where 1 <= it <= 3
-type FewOrNone = Int where 0 <= it <= 3
-type OrderNumber = Int where 1 <= it <= 6
-
-type Step =
-  | wire(Link, Few)
-  | cut(Link, Few)
-  | hire(Village, Few)
-  | dismiss(Village, Few)
-  | reserve(Link, FewOrNone)
-  | reserve_all(Village?, FewOrNone)  // `none` stands for "all" at both ends.
-  | undo
-  | undo_number(OrderNumber)
-  | run
-
-type Steps = List<Step> where it.size <= 30
-
-// The company as the player might keep it on paper, from the prices in the help.
-data Ledger {
-  cash: Int = 900,
-  circuits: [Int; 15] = [0; 15],
-  reserves: [Int; 15] = [0; 15],
-  operators: [Int; 6] = [1; 6],
-}
-
-// Returns none if the step isn't an order that can be carried out.
-fn Ledger.after(self, step: Step) -> Ledger? {
-  var next = copy self
-  match step {
-    :wire(link, count) => {
-      next.cash -= link.miles * (15 * count + if @circuits[Int(link)] == 0 { 5 } else { 0 })
-      next.circuits[Int(link)] += count
-    }
-    :cut(link, count) => {
-      next.circuits[Int(link)] -= count
-      next.reserves[Int(link)] = min(@reserves[Int(link)], next.circuits[Int(link)])
-    }
-    :hire(village, count) => {
-      next.cash -= 20 * count
-      next.operators[Int(village)] += count
-    }
-    :dismiss(village, count) => next.operators[Int(village)] -= count
-    :reserve(link, count) => {
-      if count > @circuits[Int(link)] { return none }
-      next.reserves[Int(link)] = count
-    }
-    :reserve_all(end, count) => for link in Link.all {
-      if end is none or end == link.one or end == link.other {
-        next.reserves[Int(link)] = min(count, @circuits[Int(link)])
-      }
-    }
-    :undo | :undo_number(_) | :run => return none
-  }
-
-  is_possible = next.circuits.all(count => count >= 0) and next.operators.all(count => count >= 0)
-  if is_possible and (next.cash >= 0 or next.cash == @cash) { next } else { none }
-}
-
-fn Step.line(self) -> Text {
-  match self {
-    :wire(link, count) => "wire {link.one.title} {link.other.initial} {count}"
-    :cut(link, count) => "cut {link.other.title} {link.one.initial} {count}"
-    :hire(village, count) => "hire {village.initial} {count}"
-    :dismiss(village, count) => "dismiss {village.title} {count}"
-    :reserve(link, count) => "reserve {link.other.initial} {link.one.title} {count}"
-    :reserve_all(end, count) => "reserve {end?.title else "all"} ALL {count}"
-    :undo => "undo"
-    :undo_number(number) => "undo {number}"
-    :run => "run"
-  }
-}
-
-// The ledger after these orders, and what each cost. Returns none if one would be refused.
-fn Ledger.after_all(self, orders: [Step]) -> (Ledger, List<Int>)? {
-  var ledger = copy self, costs = List<Int>()
-  for step in orders {
-    next = try ledger.after(step)
-    costs.push(ledger.cash - next.cash)
-    ledger = next
-  }
-
-  (ledger, costs)
-}
-
-fn listing(orders: [Step], costs: [Int]) -> Text {
-  if orders.is_empty() { return "No orders stand this month.\n" }
-  var page = ""
-  for at, step in orders {
-    page += "{at + 1}. {step.line()}" + if costs[at] == 0 { "\n" } else { " (${costs[at]})\n" }
-  }
-
-  page
-}
-
-// What the player has to be told of an undo that turned `was` into this ledger. It looks at every
-// wire and exchange, whichever the unwanted order named.
-fn Ledger.losses(self, was: Ledger, opening: Ledger, unwanted: Step) -> Text {
-  var told = ""
-  for at, link in Link.all {
-    circuits = @circuits[at].with_noun("circuit", "circuits")
-    if @circuits[at] < min(was.circuits[at], opening.circuits[at]) {
-      told += "{link.title()} now has {circuits}, and began the month with {opening.circuits[at]}.\n"
-    }
-
-    // Someone who takes back a reserve means to change it.
-    if @reserves[at] < was.reserves[at] and unwanted is not :reserve(_, _) | :reserve_all(_, _) {
-      told += "{link.title()} now reserves {@reserves[at]} of {circuits}.\n"
-    }
-  }
-
-  for at, village in Village.all {
-    if @operators[at] < min(was.operators[at], opening.operators[at]) {
-      staff = @operators[at].with_noun("operator", "operators")
-      told += "{village.title} now has {staff}, and began the month with {opening.operators[at]}.\n"
-    }
-  }
-
-  told
-}
-
-// The whole answer to taking back the order at this position, where the others can do without it.
-fn Ledger.undo_answer(self, orders: [Step], unwanted: Int) -> Text {
-  (was, old_costs) = @after_all(orders) else panic("these orders stand")
-  (now, costs) = @after_all(orders[..unwanted] + orders[unwanted + 1..]) else panic("so do these")
-  var answer = "The order is taken back. The company has {dollars(now.cash)}.\n"
-    + now.losses(was, self, orders[unwanted])
-
-  // The cash has to add up from the listed cost and what the player is told.
-  var refund = old_costs[unwanted]
-  for at, cost in costs {
-    old_cost = old_costs[if at < unwanted { at } else { at + 1 }]
-    if cost == old_cost { continue }
-    answer += "Order {at + 1} now costs ${cost}, not ${old_cost}.\n"
-    refund += old_cost - cost
-  }
-
-  expect now.cash == was.cash + refund
-  answer
-}
-
-fn check_against_ledger(steps: [Step]) {
-  var session = Session.new(1), opening = Ledger {}, this_month = List<Step>()
-  for step in steps {
-    subscribers = session.game.community.subscribers.size
-    is_over = session.game.ending() is not none
-    reply = session.answer(step.line())
-
-    var wanted = copy this_month
-    if step is :run and not is_over {
-      tolls = session.last_month?.accounts.tolls else panic("a month has been played")
-      opening = (opening.after_all(this_month) else panic("these orders stand")).0
-      upkeep = Link.all.sum(link => opening.circuits[Int(link)] * link.miles)
-      opening.cash += 2 * subscribers + tolls - 10 * opening.operators.sum() - upkeep
-      wanted.clear()
-    } else if step is :undo {
-      _ = wanted.pop()
-    } else if step is :undo_number(number) {
-      if number <= wanted.size { _ = wanted.remove(number - 1) }
-    } else if not is_over {
-      wanted.push(step)
-    }
-
-    if opening.after_all(wanted) is not none {
-      if step is not :run and wanted.size < this_month.size {
-        unwanted = if step is :undo_number(number) { number - 1 } else { wanted.size }
-        expect reply == opening.undo_answer(this_month, unwanted)
-      }
-
-      this_month = wanted
-    }
-
-    (ledger, costs) = opening.after_all(this_month) else panic("these orders stand")
-    expect session.answer("orders") == listing(this_month, costs)
-
-    firm = session.game.company
-    expect firm.cash == ledger.cash
-    expect Link.all.map(link => firm.network.circuits(link)) == ledger.circuits
-    expect Link.all.map(link => firm.network.reserve(link)) == ledger.reserves
-    expect Village.all.map(village => firm.network.operators(village)) == ledger.operators
-  }
-}
-
-test "orders, undo and the accounts agree with a ledger kept on paper" (steps: Steps) {
-  set_time_limit(120s)
-  check_against_ledger(steps)
-}
-
-// Generated steps seldom name the same wire twice, and these all bear on one another.
-const entangled_orders: List<Step> = [
-  :wire(:ae, 1),
-  :wire(:ae, 3),
-  :cut(:ae, 1),
-  :cut(:ae, 3),
-  :reserve(:ae, 2),
-  :reserve_all(none, 2),
-]
-
-test "taking back any of four orders for one wire agrees with the ledger" {
-  orders = [each(entangled_orders), each(entangled_orders), each(entangled_orders)]
-  check_against_ledger([:wire(:ae, 1)] + orders + [:undo_number(each(1..=4)), :undo])
-}
-
-test "taking back any of three orders that bear on last month's network agrees with the ledger" {
-  set_time_limit(120s)
-  staffing: List<Step> = [:hire(:coldwell, 1), :hire(:coldwell, 2), :dismiss(:coldwell, 2)]
-  choices = each(entangled_orders, staffing)
-  last_month: List<Step> = [:wire(:ae, 2), :reserve(:ae, 2), :hire(:coldwell, 1), :run]
-  orders = [each(choices), each(choices), each(choices)]
-  check_against_ledger(last_month + orders + [:undo_number(each(1..=3)), :undo])
-}
-
-type Picks = List<u8> where it.size <= 30
-
-test "taking back every order restores the company, whichever goes first" (
-  given: Picks,
-  tried: Picks,
-) {
-  lines = entangled_orders.map(step => step.line())
-    + ["hire c", "dismiss c 2", "route all all via b", "route a d via f e", "route a all none"]
-  var session = with_hub(1)
-  _ = session.answer_all(["wire a e", "reserve a e", "run"])
-  opening = copy session.game.company
-  for pick in given { _ = session.answer(lines[pick % lines.size]) }
-
-  // Any of these may be refused, but the latest order can always go.
-  for pick in tried {
-    _ = session.answer("undo {1 + pick % max(session.orders.size, 1)}")
-  }
-
-  for number in reverse 1..=session.orders.size { _ = session.answer("undo {number}") }
-  expect session.orders.is_empty() and session.game.company == opening
-}
-
 test "the opening advice is affordable, reaches every village and wins subscribers" {
   var session = Session.new(each(1..=3))
   for village in ["a", "b", "d", "e", "f"] {
@@ -854,64 +595,6 @@ test "the opening advice is affordable, reaches every village and wins subscribe
 test "the year ends with a verdict on the number of subscribers" {
   expect closing(:year_over, 99, 5).contains("quicker to walk")
   expect closing(:year_over, 275, 5).contains("statue")
-}
-
-type Separator = word | comma | both
-
-// `none` stands for "all".
-data Rerouting { from: Village?, to: Village?, ways: List<List<Village>>, separator: Separator }
-
-fn Rerouting.alternatives(self) -> List<Text> {
-  without_loops =
-    @ways.map(via => Set.of(via.first_items(3)).keys().map(stop => stop.initial).join(""))
-  Set.of(without_loops.filter(via => not via.is_empty())).keys()
-}
-
-fn Rerouting.line(self) -> Text {
-  ends = "{@from?.title else "all"} {@to?.initial else "ALL"}"
-  spaced = @alternatives().map(via => via.char_list().map(letter => "{letter}").join(" "))
-  if spaced.is_empty() { return "route {ends} none" }
-  "route {ends} via " + spaced.join([" or ", ",", ", or "][Int(@separator)])
-}
-
-fn avoids(via: Str, from: Village, to: Village) -> Bool {
-  not via.contains(from.initial) and not via.contains(to.initial)
-}
-
-test "operators get the alternatives last typed, in order, and no list goes unannounced" (
-  commands: List<Rerouting>,
-) {
-  pairs = Village.all.flat_map(from => Village.all.map(to => (from, to)))
-  var session = Session.new(1), model = Map<(Village, Village), List<Route>>()
-  for typed in commands {
-    reply = session.answer(typed.line())
-    had_alternatives = model.keys().filter(ends => not model[ends].is_empty())
-    alternatives = typed.alternatives()
-    covered = pairs.filter(((from, to)) => {
-      from != to and (typed.from else from) == from and (typed.to else to) == to
-    })
-
-    if alternatives.all(via => covered.any(((from, to)) => avoids(via, from, to))) {
-      for (from, to) in covered {
-        model[(from, to)] = alternatives
-          .filter(via => avoids(via, from, to))
-          .map(via => route_of("{from.initial}{via}{to.initial}"))
-      }
-    }
-
-    for (from, to) in pairs {
-      expect session.game.company.network.routes(from, to)[1..] == (model.get((from, to)) else [])
-    }
-
-    // Only someone who types "none" means to empty a list.
-    emptied = had_alternatives.filter(ends => model[ends].is_empty())
-    (_, warning) = reply.lines().join(" ").cut_text("That leaves no alternatives for calls from ")
-    if emptied.is_empty() or alternatives.is_empty() {
-      expect warning is none
-    } else {
-      expect warning == "{calls_as_listed(emptied)}."
-    }
-  }
 }
 
 test "each verdict begins at its own number of subscribers" {
