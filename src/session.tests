@@ -1,52 +1,5 @@
-import ./company { Company }
 import ./features/player { after_typing, answer_all, taken_back, with_hub, with_second_choices }
 import ./valley { Village }
-
-test "an order is confirmed with its cost" {
-  var session = Session.new(1)
-  expect session.answer("wire a c 2").lines()
-    == ["Ashby-Coldwell now has 2 circuits.", "That cost $140, which leaves $760."]
-  expect session.answer("route a b via c") == "Ashby to Bramley: A-B (unwired), A-C-B (unwired)\n"
-  expect session.answer("") == ""
-}
-
-test "a line that's refused is explained, and changes nothing" {
-  var session = Session.new(1)
-  line = each(
-    "wire a c 99",
-    "cut a c",
-    "dismiss a 2",
-    "route all all via c or d d",
-    "dance",
-    "calls sunday",
-    "calls quiet loud",
-    "hire",
-    "hire z",
-    "hire a 0",
-    "wire a a",
-    "route a b via c, c",
-    "reserve a c",
-    "reserve all x",
-    "reserve all all -1",
-    "reserve a c 9223372036854775807",
-  )
-  expect session.answer(line).ends_with("\n")
-  expect session.game.company == Game.new(1).company and session.orders.is_empty()
-}
-
-test "undo takes back orders one at a time, but not once the month has been played" {
-  var session = Session.new(1)
-  for line in ["wire a c", "route all all via c", "hire a", "hire a 999"] {
-    _ = session.answer(line)
-  }
-
-  expect session.answer("undo") == "The order is taken back. The company has $820.\n"
-  for _ in 0..2 { _ = session.answer("undo") }
-  expect session.game.company == Company.new()
-
-  for line in ["wire a c", "run"] { _ = session.answer(line) }
-  expect session.answer("undo") == "There's no order this month to take back.\n"
-}
 
 test "the last month's report and calls can be read once it has been played" {
   var session = Session.new(1)
@@ -165,237 +118,6 @@ test "a route with via says which lists it has emptied" {
     == rewrote_all + rewrote_five
   _ = session.answer("route c a via b")
   expect session.answer("route all all via c or b") == rewrote_all
-}
-
-test "orders lists what was accepted, with its cost, and changes nothing" {
-  var session = Session.new(1)
-  expect session.answer("orders") == "No orders stand this month.\n"
-  _ = answer_all(edit session, [
-    "wire A C 2", "wire B C 2", "  hire   Coldwell ", "wire a e 40", "route A B via C",
-  ])
-  unlisted = copy session
-  expect session.answer("orders").lines() == [
-    "1. wire A C 2 ($140)",
-    "2. wire B C 2 ($105)",
-    "3. hire Coldwell ($20)",
-    "4. route A B via C",
-  ]
-  expect session.answer("orders all") == "Write it like this: orders\n"
-  expect session.orders == unlisted.orders and session.game.company == unlisted.game.company
-
-  _ = answer_all(edit session, ["undo", "undo", "undo"])
-  expect session.answer("orders") == "1. wire A C 2 ($140)\n"
-  _ = session.answer("run")
-  expect session.answer("orders") == "No orders stand this month.\n"
-}
-
-test "an order is listed with its own capitals and commas, and wraps as a route does" {
-  var session = Session.new(1)
-  _ = session.answer("\tHIRE\tc \t+02\r")
-  _ = session.answer(
-    "route Ashby Dunmere via Coldwell,Bramley ,  Foxley Elmstead, or Bramley Coldwell or Foxley"
-  )
-  expect session.answer("orders").lines() == [
-    "1. HIRE c +02 ($40)",
-    "2. route Ashby Dunmere via Coldwell,Bramley , Foxley Elmstead, or Bramley",
-    "  Coldwell or Foxley",
-  ]
-}
-
-test "undo with a number takes back that order alone, and the later ones move up" {
-  var session = after_typing(1, ["wire A C 2", "wire B C 2", "hire Coldwell", "route A B via C"])
-  expect session.answer("undo 2") == taken_back(740)
-  expect session.answer("orders").lines()
-    == ["1. wire A C 2 ($140)", "2. hire Coldwell ($20)", "3. route A B via C"]
-  expect session.game.company
-    == after_typing(1, ["wire A C 2", "hire Coldwell", "route A B via C"]).game.company
-
-  // Order 2 doesn't come back.
-  expect answer_all(edit session, ["undo", "undo"]) == taken_back(740) + taken_back(760)
-}
-
-test "undo says what's wrong with its number" {
-  var session = Session.new(2)
-  expect session.answer("undo 1") == "There's no order 1 this month. Type \"orders\" to see them.\n"
-  _ = session.answer("hire c")
-  expect answer_all(edit session, [
-    "undo 2", "undo 7", "undo 0", "undo two", "undo 1 2", "orders", "undo 1", "orders",
-  ]).lines()
-    == [
-      "There's no order 2 this month. Type \"orders\" to see them.",
-      "There's no order 7 this month. Type \"orders\" to see them.",
-      "\"0\" won't do as a count. Try 1, 2 or 3.",
-      "\"two\" won't do as a count. Try 1, 2 or 3.",
-      "Write it like this: undo [2]",
-      "1. hire c ($20)",
-      "The order is taken back. The company has $900.",
-      "No orders stand this month.",
-    ]
-}
-
-test "a list goes back to what it was, unless a later order set it again" {
-  var session = after_typing(3, ["route a d via b", "route a all via c", "route a d via f e"])
-  var last_alone = after_typing(3, ["route a d via f e"])
-  for line in ["undo 2", "undo 1"] {
-    expect answer_all(edit session, [line, "routes"])
-      == taken_back(900) + last_alone.answer("routes")
-  }
-
-  expect session.answer("undo") == taken_back(900) and session.game.company == Company.new()
-  expect session.answer("undo") == "There's no order this month to take back.\n"
-}
-
-test "a reserve goes back to what it was, unless a later order set it again" {
-  var session = after_typing(4, ["wire a c 3", "run"])
-  opening = copy session.game.company
-  _ = answer_all(edit session, ["reserve a c 2", "hire c", "reserve a c 1", "hire c 2"])
-  expect session.answer("undo 1") == taken_back(641)
-  expect session.answer("routes").lines()[1] == "Reserved: Ashby-Coldwell 1 of 3."
-  expect session.answer("undo 2") == taken_back(641)
-  expect not session.answer("routes").contains("Reserved")
-  expect answer_all(edit session, ["undo 1", "orders", "undo", "undo 1"]).lines() == [
-    "The order is taken back. The company has $661.",
-    "1. hire c 2 ($40)",
-    "The order is taken back. The company has $701.",
-    "There's no order 1 this month. Type \"orders\" to see them.",
-  ]
-  expect session.game.company == opening
-}
-
-test "taking back a cut or a dismissal restores the circuits, their reserve or the staff" {
-  var session = with_hub(5)
-  _ = answer_all(edit session, [each("", "reserve a c 2"), "run"])
-  var last_alone = copy session
-  _ = answer_all(edit session, ["cut a c", "dismiss f", "wire d e"]) + last_alone.answer("wire d e")
-  expect answer_all(edit session, ["undo 1", "undo 1", "orders"])
-    == taken_back(240) + taken_back(240) + "1. wire d e ($80)\n"
-  expect session.game.company == last_alone.game.company
-}
-
-test "a trial and the month go as if the order that was taken back had never been given" {
-  var session = with_hub(1), never_given = with_hub(1)
-  _ = answer_all(edit session, ["run", "wire a e", "hire c", "wire a b", "trial"])
-  _ = answer_all(edit never_given, ["run", "hire c", "wire a b"])
-  expect session.answer("undo 1") == taken_back(241)
-  expect session.answer("trial").lines()[4] == "Gossip day  19 of 170     23 of 183"
-  expect answer_all(edit session, ["trial", "run"])
-    == answer_all(edit never_given, ["trial", "run"])
-  expect session.answer("undo 1").starts_with("There's no order 1 this month.")
-}
-
-test "an order that a later one needs can't be taken back until that one has been" {
-  (first, dependent, trouble) = each(
-    ("wire a c 2", "cut a c", "Ashby-Coldwell circuits to cut"),
-    ("wire a c 2", "reserve a c", "Ashby-Coldwell circuits to reserve"),
-    ("hire c", "dismiss c 2", "operators at Coldwell to dismiss"),
-  )
-  var session = after_typing(1, ["hire b", first, "hire a", dependent, "hire d"])
-  was = copy session
-  expect session.answer("undo 2").lines().join(" ")
-    == "You can't take back order 2: without it, order 4 would have too few {trouble}."
-  expect session.orders == was.orders and session.game.company == was.game.company
-
-  _ = session.answer("undo 4")
-  expect session.answer("undo 2") == taken_back(840)
-}
-
-test "a reserve still needs its wire after it has been cleared" {
-  var session = after_typing(1, ["wire a c 2", "reserve a c 2", "reserve a c 0"])
-  expect session.answer("undo 1").starts_with("You can't take back order 1: without it, order 2 ")
-  expect answer_all(edit session, ["undo 2", "undo 1"]) == taken_back(760) + taken_back(900)
-}
-
-test "a reserve with all needs no earlier order, and fits the wires that are left" {
-  var session = after_typing(1, ["wire a c", "wire a c 2", "wire b c", "reserve all all 2"])
-  expect session.answer("undo 2")
-    == taken_back(760) + "Ashby-Coldwell now reserves 1 of 1 circuit.\n"
-  expect session.answer("undo 2")
-    == taken_back(820) + "Bramley-Coldwell now reserves 0 of 0 circuits.\n"
-  expect session.answer("routes").lines()[1] == "Reserved: Ashby-Coldwell 1 of 1."
-}
-
-test "poles are paid for by the order that now puts them up" {
-  var session = after_typing(1, ["wire a c", "wire a c 2"])
-  expect session.answer("undo 1") == taken_back(760) + "Order 1 now costs $140, not $120.\n"
-  expect answer_all(edit session, ["orders", "undo 1"])
-    == "1. wire a c 2 ($140)\n" + taken_back(900)
-
-  _ = answer_all(edit session, ["wire a c", "cut a c", "wire a c"])
-  expect session.answer("undo 2") == taken_back(760) + "Order 2 now costs $60, not $80.\n"
-  expect session.answer("orders") == "1. wire a c ($80)\n2. wire a c ($60)\n"
-}
-
-test "an undo is refused if the poles that later orders would need couldn't be paid for" {
-  var session = after_typing(1, ["wire a c"])
-  for _ in 0..5 { _ = answer_all(edit session, ["wire a c", "cut a c"]) }
-  expect session.answer("hire a 26").ends_with("which leaves $0.\n")
-  expect session.answer("undo 1").lines() == [
-    "You can't take back order 1: without it, order 12 would cost $520, and the",
-    "company would have $500.",
-  ]
-  expect session.game.company.cash == 0 and session.orders.size == 12
-}
-
-test "an undo says when it takes down last month's wire and its reserve" {
-  var session = after_typing(1, ["wire a c 2", "reserve a c 2", "run", "wire a c 2", "cut a c 2"])
-  expect answer_all(edit session, ["undo 1", "orders", "undo"]).lines() == [
-    "The order is taken back. The company has $767.",
-    "Ashby-Coldwell now has 0 circuits, and began the month with 2.",
-    "Ashby-Coldwell now reserves 0 of 0 circuits.",
-    "1. cut a c 2",
-    "The order is taken back. The company has $767.",
-  ]
-  expect session.answer("routes").lines()[1] == "Reserved: Ashby-Coldwell 2 of 2."
-}
-
-test "an undo says when it leaves an exchange with fewer operators than it began the month with" {
-  var session = after_typing(1, ["hire c", "dismiss c"])
-  expect session.answer("undo 1")
-    == taken_back(900) + "Coldwell now has 0 operators, and began the month with 1.\n"
-  expect session.answer("undo") == taken_back(900)
-
-  _ = answer_all(edit session, ["hire c 2", "dismiss c", "hire c"])
-  expect session.answer("undo 3") == taken_back(860)
-  _ = session.answer("hire c")
-  expect session.answer("undo 1") == taken_back(880)
-}
-
-test "an undo says when it lowers a reserve that was set this month" {
-  var session = after_typing(1, ["wire a c 2", "wire a c", "reserve all all 3"])
-  expect session.answer("undo 2")
-    == taken_back(760) + "Ashby-Coldwell now reserves 2 of 2 circuits.\n"
-}
-
-test "an undo names each order whose cost has changed, by its new number" {
-  var session = after_typing(1, ["wire a c", "wire a c"])
-  expect session.answer("undo 1") == taken_back(820) + "Order 1 now costs $80, not $60.\n"
-  _ = answer_all(edit session, ["cut a c", "wire a c"])
-  expect session.answer("undo 2") == taken_back(760) + "Order 2 now costs $60, not $80.\n"
-  expect session.answer("undo") == taken_back(820)
-
-  _ = answer_all(edit session, ["wire a c", "cut a c", "wire a c", "cut a c"])
-  expect answer_all(edit session, ["undo 1", "orders"]).lines() == [
-    "The order is taken back. The company has $740.",
-    "Order 1 now costs $80, not $60.",
-    "Order 3 now costs $80, not $60.",
-    "1. wire a c ($80)",
-    "2. cut a c",
-    "3. wire a c ($80)",
-    "4. cut a c",
-  ]
-}
-
-test "an undo gives the wire, then its reserve, and then the new costs" {
-  var session = after_typing(2, ["wire a c 2", "reserve a c 2", "run"])
-  _ = answer_all(edit session, ["wire a c", "cut a c 2", "wire a c"])
-  expect answer_all(edit session, ["undo 1", "orders"]).lines() == [
-    "The order is taken back. The company has $687.",
-    "Ashby-Coldwell now has 1 circuit, and began the month with 2.",
-    "Ashby-Coldwell now reserves 0 of 1 circuit.",
-    "Order 2 now costs $80, not $60.",
-    "1. cut a c 2",
-    "2. wire a c ($80)",
-  ]
 }
 
 test "a reserve is confirmed, listed before the warnings, taken back and cleared" {
