@@ -1,0 +1,25 @@
+// Picking a day's tries with `calls`.
+import ../session { Session }
+import ./player { answer_all }
+
+test "a village picks the lost calls that the report blames on its exchange" {
+  var session = Session.new(1)
+  for village in ["a", "b", "d", "e", "f"] { _ = session.answer("wire {village} c 3") }
+  expect answer_all(edit session, ["route all all via c", "run"])
+    .contains("no operator free at Coldwell (27 of")
+
+  lost = session.answer("calls gossip lost c")
+  expect lost.ends_with("Gossip day in January: 27 of 320 tries shown.\n")
+  expect lost.count("no operator free at Coldwell. Gives up") == 27
+  expect session.answer("calls gossip lost a").ends_with(": 5 of 320 tries shown.\n")
+  expect answer_all(edit session, ["calls gossip lost a b", "calls market lost c 11"]).lines() == [
+    "11:45 Daniel Garland (A) rings Bert Vane (B) with the news, try 3",
+    "        A-B: no Ashby-Bramley wire",
+    "        A-C-B: no operator free at Coldwell. Gives up",
+    "Gossip day in January: 1 of 320 tries shown.",
+    "11:03 Clara Budd (A) rings Ernest Underhill (F) about the market, try 4",
+    "        A-F: no Ashby-Foxley wire",
+    "        A-C-F: Coldwell-Foxley circuits all busy. Gives up",
+    "Market day in January: 1 of 134 tries shown.",
+  ]
+}
