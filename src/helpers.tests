@@ -7,6 +7,8 @@ import ./route { Route }
 import ./switchboard { Attempt, BlockedRoute, Obstacle }
 import ./valley { Link, Village }
 
+pub type UpToThree = Int where 0 <= it <= 3
+
 // Reads a route from its initials, as in "ABC".
 pub fn route_of(initials: Str) -> Route {
   stops =

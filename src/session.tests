@@ -1,5 +1,5 @@
 // The course of a game, from its welcome to its end. Each command's tests are in features/.
-import ./valley { Village }
+import ./features/steps { Steps }
 
 test "the opening advice is affordable, reaches every village and wins subscribers" {
   var session = Session.new(each(1..=3))
@@ -85,28 +85,10 @@ test "once the game is over, nothing more can be built or played" {
   expect session.answer("map").contains("ASHBY")
 }
 
-type Move =
-  | wire(Village, Village)
-  | cut(Village, Village)
-  | hire(Village)
-  | dismiss(Village)
-  | route(Village, Village)
-  | say(command.Verb)
-
-type Moves = List<Move> where it.size <= 30
-
-test "any play is answered in whole lines that fit a terminal" (seed: Int, moves: Moves) {
+test "any play is answered in whole lines that fit a terminal" (seed: Int, play: Steps) {
+  set_time_limit(120s)
   var session = Session.new(seed)
-  lines = moves.map(move => match move {
-    :wire(a, b) => "wire {a.title} {b.title}"
-    :cut(a, b) => "cut {a.title} {b.title}"
-    :hire(village) => "hire {village.title}"
-    :dismiss(village) => "dismiss {village.title}"
-    :route(a, b) => "route all all via {a.title} or {a.title} {b.title}"
-    :say(verb) => verb.example.replace("[2]", "")
-  })
-
-  for line in lines + ["run"] {
+  for line in play.map(step => step.line()) + ["run"] {
     reply = session.answer(line)
     expect reply.ends_with("\n") and reply.lines().filter(row => row.size > 80) == []
   }

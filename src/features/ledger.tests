@@ -4,37 +4,7 @@ import ../prose { dollars }
 import ../session { Session }
 import ../valley { Link, Village }
 import ./player { answer_all, with_hub }
-
-type Few = Int where 1 <= it <= 3
-type FewOrNone = Int where 0 <= it <= 3
-type OrderNumber = Int where 1 <= it <= 6
-
-type Step =
-  | wire(Link, Few)
-  | cut(Link, Few)
-  | hire(Village, Few)
-  | dismiss(Village, Few)
-  | reserve(Link, FewOrNone)
-  | reserve_all(Village?, FewOrNone)  // `none` stands for "all" at both ends.
-  | undo
-  | undo_number(OrderNumber)
-  | run
-
-type Steps = List<Step> where it.size <= 30
-
-fn Step.line(self) -> Text {
-  match self {
-    :wire(link, count) => "wire {link.one.title} {link.other.initial} {count}"
-    :cut(link, count) => "cut {link.other.title} {link.one.initial} {count}"
-    :hire(village, count) => "hire {village.initial} {count}"
-    :dismiss(village, count) => "dismiss {village.title} {count}"
-    :reserve(link, count) => "reserve {link.other.initial} {link.one.title} {count}"
-    :reserve_all(end, count) => "reserve {end?.title else "all"} ALL {count}"
-    :undo => "undo"
-    :undo_number(number) => "undo {number}"
-    :run => "run"
-  }
-}
+import ./steps { Step, Steps }
 
 // The company as the player might keep it on paper, from the prices in the help.
 data Ledger {
@@ -49,18 +19,19 @@ fn Ledger.after(self, step: Step) -> Ledger? {
   var next = copy self
   match step {
     :wire(link, count) => {
-      next.cash -= link.miles * (15 * count + if @circuits[Int(link)] == 0 { 5 } else { 0 })
-      next.circuits[Int(link)] += count
+      next.cash -= link.miles
+        * (15 * (count else 1) + if @circuits[Int(link)] == 0 { 5 } else { 0 })
+      next.circuits[Int(link)] += count else 1
     }
     :cut(link, count) => {
-      next.circuits[Int(link)] -= count
+      next.circuits[Int(link)] -= count else 1
       next.reserves[Int(link)] = min(@reserves[Int(link)], next.circuits[Int(link)])
     }
     :hire(village, count) => {
-      next.cash -= 20 * count
-      next.operators[Int(village)] += count
+      next.cash -= 20 * (count else 1)
+      next.operators[Int(village)] += count else 1
     }
-    :dismiss(village, count) => next.operators[Int(village)] -= count
+    :dismiss(village, count) => next.operators[Int(village)] -= count else 1
     :reserve(link, count) => {
       if count > @circuits[Int(link)] { return none }
       next.reserves[Int(link)] = count
@@ -71,6 +42,7 @@ fn Ledger.after(self, step: Step) -> Ledger? {
       }
     }
     :undo | :undo_number(_) | :run => return none
+    :route_all(_, _) | :village_twice(_, _) | :example(_) => panic("the ledger isn't given these")
   }
 
   is_possible = next.circuits.all(count => count >= 0) and next.operators.all(count => count >= 0)
@@ -99,14 +71,14 @@ fn listing(orders: [Step], costs: [Int]) -> Text {
   page
 }
 
-// What the player has to be told of an undo that turned `was` into this ledger. It looks at every
-// wire and exchange, whichever the unwanted order named.
-fn Ledger.losses(self, was: Ledger, opening: Ledger, unwanted: Step) -> Text {
+// What the player has to be told of an undo that turned `was` into this ledger, in a month that
+// began with `at_start`. It looks at every wire and exchange, whichever the unwanted order named.
+fn Ledger.reductions(self, was: Ledger, at_start: Ledger, unwanted: Step) -> Text {
   var told = ""
   for at, link in Link.all {
     circuits = @circuits[at].with_noun("circuit", "circuits")
-    if @circuits[at] < min(was.circuits[at], opening.circuits[at]) {
-      told += "{link.title()} now has {circuits}, and began the month with {opening.circuits[at]}.\n"
+    if @circuits[at] < min(was.circuits[at], at_start.circuits[at]) {
+      told += "{link.title()} now has {circuits}, and began the month with {at_start.circuits[at]}.\n"
     }
 
     // Someone who takes back a reserve means to change it.
@@ -116,9 +88,9 @@ fn Ledger.losses(self, was: Ledger, opening: Ledger, unwanted: Step) -> Text {
   }
 
   for at, village in Village.all {
-    if @operators[at] < min(was.operators[at], opening.operators[at]) {
+    if @operators[at] < min(was.operators[at], at_start.operators[at]) {
       staff = @operators[at].with_noun("operator", "operators")
-      told += "{village.title} now has {staff}, and began the month with {opening.operators[at]}.\n"
+      told += "{village.title} now has {staff}, and began the month with {at_start.operators[at]}.\n"
     }
   }
 
@@ -130,7 +102,7 @@ fn Ledger.undo_answer(self, orders: [Step], unwanted: Int) -> Text {
   (was, old_costs) = @after_all(orders) else panic("these orders stand")
   (now, costs) = @after_all(orders[..unwanted] + orders[unwanted + 1..]) else panic("so do these")
   var answer = "The order is taken back. The company has {dollars(now.cash)}.\n"
-    + now.losses(was, self, orders[unwanted])
+    + now.reductions(was, self, orders[unwanted])
 
   // The cash has to add up from the listed cost and what the player is told.
   var refund = old_costs[unwanted]
@@ -145,9 +117,9 @@ fn Ledger.undo_answer(self, orders: [Step], unwanted: Int) -> Text {
   answer
 }
 
-fn check_against_ledger(steps: [Step]) {
-  var session = Session.new(1), opening = Ledger {}, this_month = List<Step>()
-  for step in steps {
+fn check_against_ledger(play: [Step]) {
+  var session = Session.new(1), at_start = Ledger {}, this_month = List<Step>()
+  for step in play {
     subscribers = session.game.community.subscribers.size
     is_over = session.game.ending() is not none
     reply = session.answer(step.line())
@@ -155,9 +127,9 @@ fn check_against_ledger(steps: [Step]) {
     var wanted = copy this_month
     if step is :run and not is_over {
       tolls = session.last_month?.accounts.tolls else panic("a month has been played")
-      opening = (opening.after_all(this_month) else panic("these orders stand")).0
-      upkeep = Link.all.sum(link => opening.circuits[Int(link)] * link.miles)
-      opening.cash += 2 * subscribers + tolls - 10 * opening.operators.sum() - upkeep
+      at_start = (at_start.after_all(this_month) else panic("these orders stand")).0
+      upkeep = Link.all.sum(link => at_start.circuits[Int(link)] * link.miles)
+      at_start.cash += 2 * subscribers + tolls - 10 * at_start.operators.sum() - upkeep
       wanted.clear()
     } else if step is :undo {
       _ = wanted.pop()
@@ -167,16 +139,16 @@ fn check_against_ledger(steps: [Step]) {
       wanted.push(step)
     }
 
-    if opening.after_all(wanted) is not none {
+    if at_start.after_all(wanted) is not none {
       if step is not :run and wanted.size < this_month.size {
         unwanted = if step is :undo_number(number) { number - 1 } else { wanted.size }
-        expect reply == opening.undo_answer(this_month, unwanted)
+        expect reply == at_start.undo_answer(this_month, unwanted)
       }
 
       this_month = wanted
     }
 
-    (ledger, costs) = opening.after_all(this_month) else panic("these orders stand")
+    (ledger, costs) = at_start.after_all(this_month) else panic("these orders stand")
     expect session.answer("orders") == listing(this_month, costs)
 
     firm = session.game.company
@@ -187,9 +159,11 @@ fn check_against_ledger(steps: [Step]) {
   }
 }
 
-test "orders, undo and the accounts agree with a ledger kept on paper" (steps: Steps) {
+test "orders, undo and the accounts agree with a ledger kept on paper" (play: Steps) {
   set_time_limit(120s)
-  check_against_ledger(steps)
+  check_against_ledger(
+    play.filter(step => step is not :route_all(_, _) | :village_twice(_, _) | :example(_))
+  )
 }
 
 // Generated steps seldom name the same wire twice, and these all bear on one another.
@@ -226,7 +200,7 @@ test "taking back every order restores the company, whichever goes first" (
     + ["hire c", "dismiss c 2", "route all all via b", "route a d via f e", "route a all none"]
   var session = with_hub(1)
   _ = answer_all(edit session, ["wire a e", "reserve a e", "run"])
-  opening = copy session.game.company
+  at_start = copy session.game.company
   for pick in given { _ = session.answer(lines[pick % lines.size]) }
 
   // Any of these may be refused, but the latest order can always go.
@@ -235,5 +209,5 @@ test "taking back every order restores the company, whichever goes first" (
   }
 
   for number in reverse 1..=session.orders.size { _ = session.answer("undo {number}") }
-  expect session.orders.is_empty() and session.game.company == opening
+  expect session.orders.is_empty() and session.game.company == at_start
 }

@@ -45,7 +45,7 @@ test "a list goes back to what it was, unless a later order set it again" {
 
 test "a reserve goes back to what it was, unless a later order set it again" {
   var session = after_typing(4, ["wire a c 3", "run"])
-  opening = copy session.game.company
+  at_start = copy session.game.company
   _ = answer_all(edit session, ["reserve a c 2", "hire c", "reserve a c 1", "hire c 2"])
   expect session.answer("undo 1") == taken_back(641)
   expect session.answer("routes").lines()[1] == "Reserved: Ashby-Coldwell 1 of 3."
@@ -57,7 +57,7 @@ test "a reserve goes back to what it was, unless a later order set it again" {
     "The order is taken back. The company has $701.",
     "There's no order 1 this month. Type \"orders\" to see them.",
   ]
-  expect session.game.company == opening
+  expect session.game.company == at_start
 }
 
 test "a reserve with all needs no earlier order, and fits the wires that are left" {
