@@ -1,4 +1,4 @@
-import ./helpers { community_of, mesh, with_every_detour, with_reserves }
+import ./helpers { UpToThree, busy_day, community_of, mesh, network_of, with_every_detour }
 import ./people { residents }
 import ./route { Route }
 import ./valley { Link, Village }
@@ -66,26 +66,15 @@ fn audit(log: DayLog, network: Network) {
   }
 }
 
-type Few = Int where 0 <= it <= 3
-
 test "a whole day passes the audit, on any network" (
   seed: u16,
-  circuits: [Few; 15],
-  reserves: [Few; 15],
-  operators: [Few; 6],
+  circuits: [UpToThree; 15],
+  reserves: [UpToThree; 15],
+  operators: [UpToThree; 6],
   detours: List<List<Village>>,
 ) {
   set_time_limit(120s)
-  var network = with_every_detour(Network.new())
-  for link in Link.all { network.set_circuits(link, circuits[Int(link)]) }
-  for village in Village.all { network.set_operators(village, operators[Int(village)]) }
-  network = with_reserves(network, link => reserves[Int(link)])
-  for stops in detours {
-    detour = Route.through(Set.of(stops).keys()) else continue
-    listed = [detour] + network.detours_for(detour.from(), detour.to())
-    network.set_detours(detour.from(), detour.to(), listed)
-  }
-
+  network = network_of(circuits, reserves, operators, more_routes: detours)
   community = community_of(seed, 5)
   log = play(DayPlan { seed, market: :coldwell, news: scandal }, community, network)
   expect log.entries.size > 0 and log.entries.map(entry => entry.minute).is_sorted()
@@ -109,12 +98,11 @@ test "frustrated people try again, until they get through or give up" {
   }
 }
 
-const busy_day = DayPlan { seed: 5, market: :ashby, news: scandal }
-
 test "each kind of call has its own length, and its own limit on tries" {
   (purpose, shortest, longest, most_tries) =
     each((Purpose.chat, 3, 9, 3), (Purpose.trade, 4, 10, 4), (Purpose.news, 5, 12, 6))
-  entries = play(busy_day, community_of(5, 1), mesh(2, 2)).entries.filter(e => e.purpose == purpose)
+  entries = play(busy_day(5, news_hour: 14), community_of(5, 1), mesh(2, 2)).entries
+    .filter(e => e.purpose == purpose)
   lengths = entries.filter_map(length)
   expect lengths.min() == shortest and lengths.max() == longest
   last_tries = entries.filter(entry => entry.sequel is :gives_up).map(entry => entry.try_number)
@@ -127,7 +115,7 @@ fn length(entry: Entry) -> Int? {
 
 test "someone who fails tries again in two to eight minutes" {
   // Nobody is ever on a call here, so nobody has to wait.
-  log = play(busy_day, community_of(5, 2), mesh(0, 0))
+  log = play(busy_day(5, news_hour: 14), community_of(5, 2), mesh(0, 0))
   var pauses = Set<Int>()
   for _, tries in log.entries.group_by(entry => (entry.caller, entry.callee, entry.purpose)) {
     for at in 1..tries.size { pauses.add(tries[at].minute - tries[at - 1].minute) }
@@ -253,7 +241,7 @@ test "chats begin from 08:00 to 19:00, market calls by noon, and news within 40 
   // Nobody gets through here, so nobody waits, and only the founders have the news.
   (purpose, from, until) =
     each((Purpose.chat, 480, 1140), (Purpose.trade, 480, 720), (Purpose.news, 841, 880))
-  minutes = play(busy_day, community_of(5, 1), mesh(0, 0)).entries
+  minutes = play(busy_day(5, news_hour: 14), community_of(5, 1), mesh(0, 0)).entries
     .filter(entry => entry.purpose == purpose and entry.try_number == 1)
     .map(entry => entry.minute)
   expect minutes.size > 30 and minutes.all(minute => from <= minute < until)

@@ -1,6 +1,6 @@
 import ./game { Game }
 import ./helpers {
-  blocked_by, connected_call, lost_call, mesh, route_of, with_every_detour, with_reserves,
+  UpToTwo, blocked_by, connected_call, lost_call, mesh, network_of, route_of, staffed_except,
 }
 import ./switchboard { Attempt }
 
@@ -134,8 +134,6 @@ test "a call is listed only if it passes every filter" {
   expect calls(month, :gossip, filters).ends_with("0 of 2 tries shown.\n")
 }
 
-type UpToTwo = Int where 0 <= it <= 2
-
 // Whether any of the routes that are printed for this try has the village in it.
 fn is_shown_at(entry: Entry, village: Village) -> Bool {
   tell(entry).lines()[1..].any(line => line.cut(':').0.contains(village.initial))
@@ -153,11 +151,10 @@ test "a village picks just the tries that are shown there, with every loss blame
   unstaffed: Village?,
 ) {
   set_time_limit(120s)
-  var game = Game.new(seed), network = with_every_detour(mesh(0, 1))
-  for link in Link.all { network.set_circuits(link, circuits[Int(link)]) }
-  if unstaffed is some(village) { network.set_operators(village, 0) }
+  network = network_of(circuits, [reserve; 15], staffed_except([unstaffed]))
+  var game = Game.new(seed)
   played = game.play_month()
-  month = MonthResult { ..played, days: played.days_on(with_reserves(network, _ => reserve)) }
+  month = MonthResult { ..played, days: played.days_on(network) }
 
   entries = month.day(:gossip).entries
   for village in Village.all {

@@ -1,4 +1,4 @@
-import ./helpers { calls_as_listed, mesh, route_of, with_every_detour, with_reserves }
+import ./helpers { UpToTwo, calls_as_listed, mesh, network_of, route_of, staffed_except }
 import ./people { residents }
 import ./switchboard { Switchboard }
 import ./valley { Link }
@@ -15,52 +15,15 @@ test "the routes page marks unwired routes, and calls that have no way through" 
   ]
 }
 
-test "there's a warning just when some call would be lost with the whole valley silent" (
-  unwired: List<Link>,
-  unstaffed: Village?,
-  has_every_detour: Bool,
-) {
-  var network = if has_every_detour { with_every_detour(mesh(1, 1)) } else { mesh(1, 1) }
-  for link in unwired { network.set_circuits(link, 0) }
-  if unstaffed is some(village) { network.set_operators(village, 0) }
-
-  var is_any_lost = false
-  for from in Village.all {
-    for to in Village.all {
-      var board = Switchboard.new(network)
-      if board.place(residents(from)[0], residents(to)[1]).outcome is :lost { is_any_lost = true }
-    }
-  }
-
-  expect dead_ends(network).is_empty() != is_any_lost
-}
-
-type UpToTwo = Int where 0 <= it <= 2
-
 // The warning that begins with these words, on one line, or nothing if it has no calls.
 fn sentence(start: Str, calls: [(Village, Village)]) -> List<Text> {
   if calls.is_empty() { [] } else { ["{start} from {calls_as_listed(calls)}."] }
 }
 
-test "the warnings cover each call that would be lost on an idle network, and no other" (
-  circuits: [UpToTwo; 15],
-  reserves: [UpToTwo; 15],
-  dismissed: [Village?; 2],
-  detours: List<List<Village>>,
-  has_every_detour: Bool,
-) {
-  var network = if has_every_detour { with_every_detour(mesh(0, 1)) } else { mesh(0, 1) }
-  for link in Link.all { network.set_circuits(link, circuits[Int(link)]) }
-  network = with_reserves(network, link => reserves[Int(link)])
-  unstaffed = Village.all.filter(village => dismissed.has(village))
-  for village in unstaffed { network.set_operators(village, 0) }
-  for stops in detours {
-    detour = Route.through(Set.of(stops).keys()) else continue
-    if not detour.is_detour() { continue }
-    listed = [detour] + network.detours_for(detour.from(), detour.to())
-    network.set_detours(detour.from(), detour.to(), listed)
-  }
-
+// Places a call between each two villages on the idle network. The warnings have to name each one
+// that's lost, and no other.
+fn check_warnings(network: Network) {
+  unstaffed = Village.all.filter(village => network.operators(village) == 0)
   var unwired = List<(Village, Village)>(), cut_off = List<(Village, Village)>()
   for from in Village.all {
     for to in Village.all {
@@ -85,6 +48,29 @@ test "the warnings cover each call that would be lost on an idle network, and no
 
   expected += sentence("However quiet it is, no call can get through", cut_off)
   expect dead_ends(network).lines().join(" ") == expected.join(" ")
+  expect dead_ends(network).is_empty() == expected.is_empty()
+}
+
+test "the warnings cover each call that would be lost on an idle network, and no other" (
+  circuits: [UpToTwo; 15],
+  reserves: [UpToTwo; 15],
+  dismissed: [Village?; 2],
+  detours: List<List<Village>>,
+  has_every_detour: Bool,
+) {
+  operators = staffed_except(dismissed)
+  check_warnings(network_of(circuits, reserves, operators, has_every_detour, detours))
+}
+
+// The networks above are seldom so nearly whole that one call is lost, or none.
+test "the warnings are right on a mesh with a few gaps" (
+  unwired: List<Link>,
+  unstaffed: Village?,
+  has_every_detour: Bool,
+) {
+  var network = network_of([1; 15], [0; 15], staffed_except([unstaffed]), has_every_detour)
+  for link in unwired { network.set_circuits(link, 0) }
+  check_warnings(network)
 }
 
 test "what the player typed can't send escapes to the terminal" {

@@ -1,13 +1,15 @@
-// Short ways for tests to write routes and networks.
+// Short ways for tests to write routes, networks, days and calls.
 import random
-import ./day { Community, Entry, Sequel }
+import ./day { Community, DayPlan, Entry, News, Sequel }
 import ./network { Network }
 import ./people { Friendships, Person, everyone, residents }
 import ./route { Route }
 import ./switchboard { Attempt, BlockedRoute, Obstacle }
 import ./valley { Link, Village }
 
+pub type UpToTwo = Int where 0 <= it <= 2
 pub type UpToThree = Int where 0 <= it <= 3
+pub type UpToSix = Int where 0 <= it <= 6
 
 // Reads a route from its initials, as in "ABC".
 pub fn route_of(initials: Str) -> Route {
@@ -51,6 +53,42 @@ pub fn with_reserves(take network: Network, count: fn(Link) -> Size) -> Network 
   }
 
   network
+}
+
+// Builds a network from a test's generated values. The counts are by link or by village, and each
+// of `more_routes` goes at the front of its calls' list.
+pub fn network_of(
+  circuits: [Int],
+  reserves: [Int] = [0; 15],
+  operators: [Int] = [1; 6],
+  has_every_detour: Bool = true,
+  more_routes: [List<Village>] = [],
+) -> Network {
+  var network = if has_every_detour { with_every_detour(Network.new()) } else { Network.new() }
+  for at, link in Link.all { network.set_circuits(link, circuits[at]) }
+  for at, village in Village.all { network.set_operators(village, operators[at]) }
+  for stops in more_routes {
+    route = route_without_repeats(stops) else continue
+    listed = [route] + network.detours_for(route.from(), route.to())
+    network.set_detours(route.from(), route.to(), listed)
+  }
+
+  with_reserves(network, link => reserves[Int(link)])
+}
+
+// Generated stops often repeat a village, which no route may. Keeping just the first visit to each
+// makes a route of any list but an empty one.
+fn route_without_repeats(stops: [Village]) -> Route? { Route.through(Set.of(stops).keys()) }
+
+// The `operators` for a network with one at each exchange, apart from these.
+pub fn staffed_except(unstaffed: [Village?]) -> List<Int> {
+  Village.all.map(village => if unstaffed.has(village) { 0 } else { 1 })
+}
+
+// A market at Ashby, and a scandal that breaks in Foxley.
+pub fn busy_day(seed: u64, news_hour: Int) -> DayPlan {
+  news = News { village: :foxley, minute: news_hour * 60, eagerness: 0.9 }
+  DayPlan { seed, market: :ashby, news }
 }
 
 // One household in every `spacing` has a telephone, and so do the founders.

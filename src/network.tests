@@ -1,4 +1,4 @@
-import ./helpers { mesh, route_of, with_every_detour }
+import ./helpers { mesh, network_of, route_of, with_every_detour }
 
 test "the direct line is tried first, and then the detours as they were given" {
   var network = Network.new()
@@ -44,14 +44,12 @@ test "first choices leave every call just its first wired route, on any network"
   detours: List<List<Village>>,
   has_every_detour: Bool,
 ) {
-  var network = if has_every_detour { with_every_detour(mesh(0, 2)) } else { mesh(0, 2) }
-  for link in Link.all { network.set_circuits(link, Int(is_wired[Int(link)])) }
-  for stops in detours {
-    detour = Route.through(Set.of(stops).keys()) else continue
-    listed = [detour] + network.detours_for(detour.from(), detour.to())
-    network.set_detours(detour.from(), detour.to(), listed)
-  }
-
+  network = network_of(
+    is_wired.map(has_wire => Int(has_wire)),
+    operators: [2; 6],
+    has_every_detour: has_every_detour,
+    more_routes: detours,
+  )
   plain = network.first_choices_only()
   var has_second_choice = false
   for from in Village.all {

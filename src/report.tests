@@ -1,9 +1,9 @@
 import ./company { Accounts }
-import ./day { DayPlan, Entry, News }
+import ./day { Entry }
 import ./game { Game }
 import ./helpers {
-  blocked_by, community_of, connected_call, lost_call, mesh, route_of, with_every_detour,
-  with_reserves,
+  UpToSix, blocked_by, busy_day, community_of, connected_call, lost_call, mesh, network_of,
+  route_of, with_reserves,
 }
 import ./switchboard { Attempt, BlockedRoute, Outcome }
 import ./word_of_mouth { Changes, Joiner }
@@ -183,22 +183,14 @@ fn without_spares(month: MonthResult) -> Network {
   network
 }
 
-type Several = Int where 0 <= it <= 6
-
-fn busy_day(seed: u64) -> DayPlan {
-  DayPlan { seed, market: :ashby, news: News { village: :foxley, minute: 600, eagerness: 0.9 } }
-}
-
 test "without all that was never needed, every try would have gone the same way" (
   seed: u16,
-  circuits: [Several; 15],
-  operators: [Several; 6],
+  circuits: [UpToSix; 15],
+  operators: [UpToSix; 6],
 ) {
   set_time_limit(120s)
-  var network = with_every_detour(Network.new())
-  for link in Link.all { network.set_circuits(link, circuits[Int(link)]) }
-  for village in Village.all { network.set_operators(village, operators[Int(village)]) }
-  plan = busy_day(seed)
+  network = network_of(circuits, operators: operators)
+  plan = busy_day(seed, news_hour: 10)
   community = community_of(seed, 9)
   log = day.play(plan, community, network)
 
@@ -213,16 +205,15 @@ test "without all that was never needed, every try would have gone the same way"
 
 test "with reserves, what was never needed is the most that a wire can lose and change no try" (
   seed: u16,
-  circuits: [Several; 15],
-  reserves: [Several; 15],
+  circuits: [UpToSix; 15],
+  reserves: [UpToSix; 15],
   link: Link,
 ) {
   set_time_limit(120s)
-  var network = with_every_detour(mesh(0, 2))
-  for other in Link.all { network.set_circuits(other, circuits[Int(other)]) }
-  network = with_reserves(network, other => reserves[Int(other)])
+  var network = network_of(circuits, reserves, operators: [2; 6])
+  plan = busy_day(seed, news_hour: 10)
   community = community_of(seed, 9)
-  log = day.play(busy_day(seed), community, network)
+  log = day.play(plan, community, network)
   month = MonthResult { ..small_month(), network, days: [DayLog {}, log, DayLog {}] }
   needed = without_spares(month).circuits(link)
 
@@ -233,7 +224,7 @@ test "with reserves, what was never needed is the most that a wire can lose and 
 
   for left in reverse 1..network.circuits(link) {
     network.set_circuits(link, left)
-    again = day.play(busy_day(seed), community, network)
+    again = day.play(plan, community, network)
     expect (outcomes(again) == outcomes(log)) == (left >= needed)
   }
 }
