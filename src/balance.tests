@@ -1,12 +1,9 @@
 // Keeps the game's lessons true when its numbers are tuned. No rule forces these outcomes.
 import ./almanac { Stir }
 import ./day { DayPlan, News }
-import ./game { Game }
-import ./helpers { community_of, mesh, with_every_detour, with_reserves }
+import ./helpers { community_of, game_after, hub_orders, mesh, with_every_detour, with_reserves }
 import ./network { Network }
 import ./tally
-import ./valley { Link }
-import ./command
 
 fn calls_lost(plan: DayPlan, network: Network) -> Int {
   tally.count(day.play(plan, community_of(Int(plan.seed), 1), network), :lost)
@@ -40,10 +37,7 @@ test "a reserve of one keeps the detours' help on market day, without their harm
 // Starts with a hub at Coldwell. A diligent player then spends each month's money on what lost
 // calls.
 fn subscribers_after_a_year(is_diligent: Bool) -> Int {
-  var year = Game.new(1)
-  for link in [Link.ac, :bc, :cd, :ce, :cf] { year.company.carry_out(:wire(link, 1)) }
-  some(:order(through_hub)) = command.parse("route all all via c") else panic("that's an order")
-  year.company.carry_out(through_hub)
+  var year = game_after(1, hub_orders(1))
   while year.ending() is none {
     month = year.play_month()
     if not is_diligent { continue }

@@ -1,14 +1,12 @@
-import ./command
-import ./valley { Link }
+import ./helpers { game_after, hub_orders, hub_wires }
 
-fn with_hub(seed: Int) -> Game {
-  var game = Game.new(seed)
-  for link in [Link.ac, :bc, :cd, :ce, :cf] { game.company.carry_out(:wire(link, 1)) }
-  game
+// The orders for a hub at Coldwell, and for a few wires beside it that the hub backs up.
+fn hub_and_side_wires() -> List<Text> {
+  hub_orders(1) + ["wire a b", "wire b d", "wire d e", "wire e f"]
 }
 
 test "a month's result agrees with the game that it leaves" {
-  var game = with_hub(1)
+  var game = game_after(1, hub_wires(1))
   for _ in 0..3 {
     was = copy game
     month = game.play_month()
@@ -23,27 +21,12 @@ test "a month's result agrees with the game that it leaves" {
   }
 }
 
-fn Game.order(edit self, line: Str) {
-  some(:order(order)) = command.parse(line) else panic("that's an order")
-  @company.carry_out(order)
-}
-
-// A hub at Coldwell, with a few wires beside it that the hub backs up.
-fn with_second_choices(seed: Int) -> Game {
-  var game = with_hub(seed)
-  for line in ["wire a b", "wire b d", "wire d e", "wire e f", "route all all via c"] {
-    game.order(line)
-  }
-
-  game
-}
-
 test "the replay is the month that a player with no second choices would have had" {
   seed = each(1..=3)
-  var game = with_second_choices(seed), rival = with_second_choices(seed)
-  for ends in ["a b", "b a", "b d", "d b", "d e", "e d", "e f", "f e"] {
-    rival.order("route {ends} none")
-  }
+  no_backups =
+    ["a b", "b a", "b d", "d b", "d e", "e d", "e f", "f e"].map(ends => "route {ends} none")
+  var game = game_after(seed, hub_and_side_wires())
+  var rival = game_after(seed, hub_and_side_wires() + no_backups)
 
   month = game.play_month()
   rival_month = rival.play_month()
@@ -61,7 +44,7 @@ test "the replay is the month that a player with no second choices would have ha
 }
 
 test "tolls are earned on all three days, by the calls between villages that got through" {
-  var game = with_second_choices(each(1..=3))
+  var game = game_after(each(1..=3), hub_and_side_wires())
   month = game.play_month()
   by_day = month.days.map(log => log.entries.count(entry => {
     entry.sequel is :talks_until(_) and entry.caller.village() != entry.callee.village()
@@ -73,7 +56,7 @@ test "tolls are earned on all three days, by the calls between villages that got
 }
 
 test "each day has the market or the news that was forecast, and no other day has" {
-  var game = with_second_choices(each(1..=3))
+  var game = game_after(each(1..=3), hub_and_side_wires())
   forecast = game.forecast()
   month = game.play_month()
   purposes =
@@ -87,7 +70,7 @@ test "each day has the market or the news that was forecast, and no other day ha
 }
 
 test "people judge the company by the days that they had, and not by the replay" {
-  var game = with_second_choices(each(1..=3))
+  var game = game_after(each(1..=3), hub_and_side_wires())
   for _ in 0..3 {
     var was = copy game
     month = game.play_month()
@@ -103,7 +86,8 @@ test "the founders subscribe from the start, and stay through a year with no ser
 }
 
 test "a seed decides the whole game" {
-  var first = with_hub(5), again = with_hub(5), other = with_hub(6)
+  wires = hub_wires(1)
+  var first = game_after(5, wires), again = game_after(5, wires), other = game_after(6, wires)
   month = first.play_month()
   expect again.play_month() == month and other.play_month().days != month.days
 }

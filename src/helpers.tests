@@ -1,6 +1,8 @@
-// Short ways for tests to write routes, networks, days and calls.
+// Short ways for tests to write routes, networks, games, days and calls.
 import random
+import ./command
 import ./day { Community, DayPlan, Entry, News, Sequel }
+import ./game { Game }
 import ./network { Network }
 import ./people { Friendships, Person, everyone, residents }
 import ./route { Route }
@@ -83,6 +85,26 @@ fn route_without_repeats(stops: [Village]) -> Route? { Route.through(Set.of(stop
 // The `operators` for a network with one at each exchange, apart from these.
 pub fn staffed_except(unstaffed: [Village?]) -> List<Int> {
   Village.all.map(village => if unstaffed.has(village) { 0 } else { 1 })
+}
+
+// The orders that join each village to Coldwell.
+pub fn hub_wires(circuits: Int) -> List<Text> {
+  ["a", "b", "d", "e", "f"].map(village => "wire {village} Coldwell {circuits}")
+}
+
+// Those, and then the order that routes every call through Coldwell.
+pub fn hub_orders(circuits: Int) -> List<Text> {
+  hub_wires(circuits) + ["route all all via Coldwell"]
+}
+
+pub fn game_after(seed: Int, orders: [Text]) -> Game {
+  var game = Game.new(seed)
+  for line in orders {
+    some(:order(order)) = command.parse(line) else panic("that's an order")
+    game.company.carry_out(order)
+  }
+
+  game
 }
 
 // A market at Ashby, and a scandal that breaks in Foxley.

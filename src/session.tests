@@ -1,12 +1,10 @@
 // The course of a game, from its welcome to its end. Each command's tests are in features/.
 import ./features/steps { Steps }
+import ./helpers { hub_wires }
 
 test "the opening advice is affordable, reaches every village and wins subscribers" {
   var session = Session.new(each(1..=3))
-  for village in ["a", "b", "d", "e", "f"] {
-    expect session.answer("wire {village} Coldwell 2").contains("which leaves")
-  }
-
+  for line in hub_wires(2) { expect session.answer(line).contains("which leaves") }
   _ = session.answer("route all all via Coldwell")
   played = session.answer("run")
   expect played.contains("Who joined") and not played.contains("for want of a wire")

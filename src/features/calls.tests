@@ -1,12 +1,10 @@
 // Picking a day's tries with `calls`.
 import ../session { Session }
-import ./player { answer_all }
+import ./player { answer_all, with_hub }
 
 test "a village picks the lost calls that the report blames on its exchange" {
-  var session = Session.new(1)
-  for village in ["a", "b", "d", "e", "f"] { _ = session.answer("wire {village} c 3") }
-  expect answer_all(edit session, ["route all all via c", "run"])
-    .contains("no operator free at Coldwell (27 of")
+  var session = with_hub(1, circuits: 3)
+  expect session.answer("run").contains("no operator free at Coldwell (27 of")
 
   lost = session.answer("calls gossip lost c")
   expect lost.ends_with("Gossip day in January: 27 of 320 tries shown.\n")

@@ -1,5 +1,6 @@
 // Short ways to play a session. The tests in this folder type lines and read the answers, as a
 // player does.
+import ../helpers { hub_orders }
 import ../session { Session }
 
 pub fn answer_all(edit session: Session, lines: [Str]) -> Text {
@@ -14,13 +15,11 @@ pub fn after_typing(seed: Int, lines: [Str]) -> Session {
   session
 }
 
-pub fn with_hub(seed: Int) -> Session {
-  var session = Session.new(seed)
-  for village in ["a", "b", "d", "e", "f"] { _ = session.answer("wire c {village} 2") }
-  _ = session.answer("route all all via c")
-  session
+pub fn with_hub(seed: Int, circuits: Int = 2) -> Session {
+  after_typing(seed, hub_orders(circuits))
 }
 
+// A hub with some wires beside it, so that many calls have more than one wired route.
 pub fn with_second_choices() -> Session {
   var session = with_hub(1)
   for ends in ["a b", "b d", "d e", "c d"] { _ = session.answer("wire {ends}") }

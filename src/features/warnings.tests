@@ -3,9 +3,8 @@ import ../session { Session }
 import ./player { answer_all, with_hub }
 
 test "the player is warned of a hub that has no operator" {
-  var session = Session.new(1)
-  for village in ["a", "b", "d", "e", "f"] { _ = session.answer("wire {village} c") }
-  for line in ["route all all via c", "dismiss c"] { _ = session.answer(line) }
+  var session = with_hub(1, circuits: 1)
+  _ = session.answer("dismiss c")
   expect session.answer(each("map", "routes")).contains("No operator at Coldwell")
 }
 
@@ -23,9 +22,8 @@ test "the player is warned when a reserve shuts the only route that has operator
 }
 
 test "the player is told which staffed villages an empty hub cuts off" {
-  var session = Session.new(3)
-  for village in ["a", "b", "d", "e", "f"] { _ = session.answer("wire {village} c 1") }
-  _ = answer_all(edit session, ["route all all via c", "dismiss c"])
+  var session = with_hub(3, circuits: 1)
+  _ = session.answer("dismiss c")
   expect session.answer("map").lines().last_items(4) == [
     "No operator at Coldwell, so no call can begin, end or pass there.",
     "However quiet it is, no call can get through from A to B/D/E/F, B to A/D/E/F, D",
