@@ -24,9 +24,19 @@ test "a seed repeats a game, which stops at the end of its input" with scenarios
   })
 }
 
+test "the help is shown, and nothing is read after quit" with scenarios {
+  with_tool(() => {
+    result = run_command("--seed 3", input: "help\nquit\nhire a\n")
+    expect result.exit_code == 0
+    expect result.stdout.contains("Poles cost $5 a mile. Each circuit costs $15 a mile,")
+    expect result.stdout.ends_with("a quarter may give it up.\nRinging off. Goodbye.\n")
+  })
+}
+
 test "a bad option stops the program, but a bad line doesn't" with scenarios {
   with_tool(() => {
-    expect run_command("--seed x").exit_code == 2
+    refused = run_command("--seed x")
+    expect refused.exit_code == 2 and refused.stdout == "" and refused.stderr.contains("integer")
     result = run_command("", input: [255, 10])
     expect result.exit_code == 0 and result.stdout.contains("There's no command")
   })

@@ -1,4 +1,5 @@
 // The course of a game, from its welcome to its end. Each command's tests are in features/.
+import ./features/player { after_typing, answer_all, with_hub }
 import ./features/steps { Steps }
 import ./helpers { hub_wires }
 
@@ -49,6 +50,19 @@ test "the last month's report and calls can be read once it has been played" {
   expect lost.count(each("(A)", " wire. Gives up")) == lost.count(" rings ")
 }
 
+test "a whole year on a hub ends with its verdict, and December's calls can still be read" {
+  var session = with_hub(2)
+  _ = answer_all(edit session, ["hire c 1"] + List.filled(11, "run"))
+  expect session.answer("run").lines().last_items(4) == [
+    "=== The year is out ===",
+    "147 of 300 households have a telephone, and the company has $2700.",
+    "The telephone is thought a fine thing, on days when nothing happens.",
+    "The game is over. You can still look around, or type \"quit\".",
+  ]
+  expect session.answer("calls quiet detours 9")
+    .ends_with("Quiet day in December: 11 of 584 tries shown.\n")
+}
+
 test "when the year is out, the standing is given and no order is taken" {
   var session = Session.new(1)
   for _ in 0..11 { _ = session.answer("run") }
@@ -72,6 +86,25 @@ test "each verdict begins at its own number of subscribers" {
       .filled_by(300, count => count + 1)
       .filter(count => verdict(count) != verdict(count - 1))
     == [100, 180, 240, 275]
+}
+
+test "a company in debt can only cut back, and a second month of debt is bankruptcy" {
+  var session = after_typing(1, ["hire a 45", "run"])
+  expect answer_all(edit session, ["wire a b 1", "dismiss a 1"]).lines() == [
+    "That costs $60, and the company has -$438.",
+    "Ashby now has 45 operators, for 225 calls at once.",
+  ]
+  expect answer_all(edit session, ["run", "run", "hire a", "undo", "quit"]).lines().last_items(8)
+    == [
+      "=== Bankrupt ===",
+      "36 of 300 households have a telephone, and the company has -$866.",
+      "The bank sells the poles for firewood.",
+      "The game is over. You can still look around, or type \"quit\".",
+      "The game is over. You can still look around, or type \"quit\".",
+      "The game is over. You can still look around, or type \"quit\".",
+      "There's no order this month to take back.",
+      "Ringing off. Goodbye.",
+    ]
 }
 
 test "once the game is over, nothing more can be built or played" {

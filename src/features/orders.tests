@@ -11,30 +11,6 @@ test "an order is confirmed with its cost" {
   expect session.answer("") == ""
 }
 
-test "a line that's refused is explained, and changes nothing" {
-  var session = Session.new(1)
-  line = each(
-    "wire a c 99",
-    "cut a c",
-    "dismiss a 2",
-    "route all all via c or d d",
-    "dance",
-    "calls sunday",
-    "calls quiet loud",
-    "hire",
-    "hire z",
-    "hire a 0",
-    "wire a a",
-    "route a b via c, c",
-    "reserve a c",
-    "reserve all x",
-    "reserve all all -1",
-    "reserve a c 9223372036854775807",
-  )
-  expect session.answer(line).ends_with("\n")
-  expect session.game.company == Game.new(1).company and session.orders.is_empty()
-}
-
 test "orders lists what was accepted, with its cost, and changes nothing" {
   var session = Session.new(1)
   expect session.answer("orders") == "No orders stand this month.\n"

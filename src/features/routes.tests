@@ -26,3 +26,12 @@ test "a route with via says which lists it has emptied" {
   _ = session.answer("route c a via b")
   expect session.answer("route all all via c or b") == rewrote_all
 }
+
+test "a route is confirmed with its list, however it was spelled" {
+  var session = Session.new(1)
+  expect answer_all(edit session, ["ROUTE Ash dun via f e, b, or c", "orders"]).lines() == [
+    "Ashby to Dunmere: A-D (unwired), A-F-E-D (unwired), A-B-D (unwired), A-C-D",
+    "  (unwired)",
+    "1. ROUTE Ash dun via f e, b, or c",
+  ]
+}

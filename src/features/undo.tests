@@ -133,6 +133,29 @@ test "a reserve still needs its wire after it has been cleared" {
   expect answer_all(edit session, ["undo 2", "undo 1"]) == taken_back(760) + taken_back(900)
 }
 
+test "a refused undo names the orders by the numbers that they now have" {
+  var session = after_typing(1, ["wire a c 2", "reserve a c 2", "reserve a c 0"])
+  lines = ["undo 1", "undo 2", "cut a c 1", "undo 1", "hire c 1", "dismiss c 2", "undo 4", "orders"]
+  expect answer_all(edit session, lines).lines() == [
+    "You can't take back order 1: without it, order 2 would have too few",
+    "Ashby-Coldwell circuits to reserve.",
+    "The order is taken back. The company has $760.",
+    "Ashby-Coldwell now has 1 circuit.",
+    "You can't take back order 1: without it, order 3 would have too few",
+    "Ashby-Coldwell circuits to cut.",
+    "Coldwell now has 2 operators, for 10 calls at once.",
+    "That cost $20, which leaves $740.",
+    "Coldwell now has 0 operators, for 0 calls at once.",
+    "You can't take back order 4: without it, order 5 would have too few operators",
+    "at Coldwell to dismiss.",
+    "1. wire a c 2 ($140)",
+    "2. reserve a c 0",
+    "3. cut a c 1",
+    "4. hire c 1 ($20)",
+    "5. dismiss c 2",
+  ]
+}
+
 // --- Who pays for poles ---
 
 test "poles are paid for by the order that now puts them up" {
@@ -174,6 +197,11 @@ test "an undo is refused if the poles that later orders would need couldn't be p
     "company would have $500.",
   ]
   expect session.game.company.cash == 0 and session.orders.size == 12
+
+  // Once there's the money, it goes ahead, and costs more than it returns.
+  new_costs = [1, 3, 5, 7, 9].map(number => "Order {number} now costs $80, not $60.\n").join("")
+  expect answer_all(edit session, ["undo", "undo 1"])
+    == taken_back(520) + taken_back(500) + new_costs
 }
 
 // --- When the network is left with less ---
