@@ -5,11 +5,10 @@ import ./company { Company, DetourList, Order, Refusal }
 import ./day
 import ./network { Network, calls_per_operator }
 import ./order_book { Dependent, Repricing, StandingOrder, Undo }
-import ./people { Person }
-import ./prose { dollars, wrapped }
+import ./prose { dollars, sentence_listing_calls, titles, wrapped }
 import ./route { Route }
-import ./switchboard { Attempt, Switchboard, was_fairly_tried }
 import ./valley { Link, Village }
+import ./warnings
 
 pub fn help() -> Text {
   commands = prose.columns(Verb.all.map(verb => ["  {verb.example}", "{verb.meaning}"]), numbers: 0)
@@ -76,7 +75,7 @@ fn emptied_lists(lists: [DetourList], before: Network) -> Text {
   emptied = lists.filter(
     list => list.detours.is_empty() and not before.detours_for(list.from, list.to).is_empty()
   )
-  warning("That leaves no alternatives for calls", (from, to) => {
+  sentence_listing_calls("That leaves no alternatives for calls", (from, to) => {
     emptied.any(list => list.from == from and list.to == to)
   })
 }
@@ -163,10 +162,6 @@ pub fn correction(mistake: Mistake) -> Text {
 
 fn quoted(typed: Str) -> Text { "\"{printf.replace_control_chars(typed)}\"" }
 
-fn titles(villages: [Village], separator: Str) -> Text {
-  villages.map(village => village.title).join(separator)
-}
-
 pub fn orders(book: [StandingOrder]) -> Text {
   if book.is_empty() { return "No orders stand this month.\n" }
   var page = ""
@@ -188,7 +183,7 @@ pub fn routes(network: Network) -> Text {
   }
 
   if page.is_empty() { page = "Every exchange tries only the direct line.\n" }
-  page + reserves(network) + dead_ends(network)
+  page + reserves(network) + warnings.about(network)
 }
 
 fn reserves(network: Network) -> Text {
@@ -206,67 +201,4 @@ fn instructions(network: Network, from: Village, to: Village) -> Text {
 
 fn step(network: Network, route: Route) -> Text {
   prose.initials(route) + if network.missing_wire(route) is none { "" } else { " (unwired)" }
-}
-
-// Warns of the calls that can't get through however quiet it is. It's empty if there are none.
-pub fn dead_ends(network: Network) -> Text { missing_routes(network) + missing_operators(network) }
-
-fn missing_routes(network: Network) -> Text {
-  warning("No wire or route yet for calls", (from, to) => network.wired_routes(from, to).is_empty())
-}
-
-fn missing_operators(network: Network) -> Text {
-  unstaffed = Village.all.filter(village => network.operators(village) == 0)
-  if unstaffed.is_empty() { return "" }
-  idle = Switchboard.new(network)
-  wrapped("No operator at {titles(unstaffed, ", ")}, so no call can begin, end or pass there.")
-    + warning(
-      "However quiet it is, no call can get through",
-      (from, to) => is_cut_off(idle, from, to),
-    )
-}
-
-// Whether the call would be lost, though its villages have operators and a wired route between
-// them.
-fn is_cut_off(idle: Switchboard, from: Village, to: Village) -> Bool {
-  network = idle.network
-  network.operators(from) > 0
-    and network.operators(to) > 0
-    and not network.wired_routes(from, to).is_empty()
-    and idle.would_lose(from, to)
-}
-
-// A call that's placed on an idle network is lost just if one of the three warnings is about it.
-pub proof fn warnings_cover_lost_calls(
-  idle: Switchboard,
-  caller: Person,
-  callee: Person,
-  attempt: Attempt,
-) {
-  require idle.calls.is_empty(), was_fairly_tried(idle.network, idle.calls, caller, callee, attempt)
-
-  spec from = caller.village()
-  spec to = callee.village()
-  claim (attempt.outcome is :lost)
-    == (idle.network.wired_routes(from, to).is_empty()
-      or idle.network.operators(from) == 0
-      or idle.network.operators(to) == 0
-      or is_cut_off(idle, from, to))
-
-  // So none is missed by looking only when some exchange has no operator.
-  claim if is_cut_off(idle, from, to) {
-    any village: Village { idle.network.operators(village) == 0 }
-  }
-}
-
-// Ends the sentence with the calls that it's about, as in "from A to B/C, C to A." It's empty if
-// there are none.
-fn warning(start: Str, is_about: fn(Village, Village) -> Bool) -> Text {
-  groups = Village.all.filter_map(from => {
-    callees = Village.all.filter(to => is_about(from, to))
-    if callees.is_empty() { return none }
-    "{from.initial} to {callees.map(to => to.initial).join("/")}"
-  })
-
-  if groups.is_empty() { "" } else { wrapped("{start} from {groups.join(", ")}.") }
 }

@@ -4,6 +4,7 @@ import unicode
 import unicode/wrapping
 import ./route { Route }
 import ./switchboard { Obstacle }
+import ./valley { Village }
 
 const page_width = 79
 
@@ -24,6 +25,22 @@ pub fn dollars(amount: i128) -> Text {
 }
 
 pub fn initials(route: Route) -> Text { route.stops.map(stop => stop.initial).join("-") }
+
+pub fn titles(villages: [Village], separator: Str) -> Text {
+  villages.map(village => village.title).join(separator)
+}
+
+// Ends the sentence with the calls that it's about, as in "from A to B/C, C to A." It's empty if
+// there are none.
+pub fn sentence_listing_calls(start: Str, is_about: fn(Village, Village) -> Bool) -> Text {
+  groups = Village.all.filter_map(from => {
+    callees = Village.all.filter(to => is_about(from, to))
+    if callees.is_empty() { return none }
+    "{from.initial} to {callees.map(to => to.initial).join("/")}"
+  })
+
+  if groups.is_empty() { "" } else { wrapped("{start} from {groups.join(", ")}.") }
+}
 
 pub fn obstacle(what: Obstacle) -> Text {
   match what {

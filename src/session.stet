@@ -9,6 +9,7 @@ import ./people { population }
 import ./prose { dollars, wrapped }
 import ./report
 import ./valley_map
+import ./warnings
 
 const too_early = "No month has been played yet. Type \"run\" to play one.\n"
 const game_over = "The game is over. You can still look around, or type \"quit\".\n"
@@ -211,7 +212,7 @@ fn Session.briefing(self) -> Text {
     text += "The bank will close the company if this month ends in debt too.\n"
   }
 
-  text + desk.dead_ends(firm.network) + "What are your orders?\n"
+  text + warnings.about(firm.network) + "What are your orders?\n"
 }
 
 fn closing(ending: Ending, subscribers: Int, cash: Int) -> Text {
