@@ -1,13 +1,16 @@
 // The conversation with the player: a line comes in, and whole lines go out.
 import ./command { Command }
 import ./company { Count, Order, is_carried_out }
+import ./corrections { correction }
 import ./daybook
-import ./desk
 import ./game { Ending, Game, MonthResult }
+import ./help
+import ./order_answers
 import ./order_book { StandingOrder, accounts_for, are_same_orders, company_after, is_needed_by }
 import ./people { population }
 import ./prose { dollars, wrapped }
 import ./report
+import ./routes_page
 import ./valley_map
 import ./warnings
 
@@ -45,7 +48,7 @@ pub fn Session.opening(self) -> Text {
 }
 
 pub fn Session.answer(edit self, line: Str) -> Text {
-  parsed = command.parse(line) catch mistake { return desk.correction(mistake) }
+  parsed = command.parse(line) catch mistake { return correction(mistake) }
   if parsed is some(request) { @obey(request, line) } else { "" }
 }
 
@@ -67,15 +70,15 @@ fn Session.obey(edit self, request: Command, line: Str) -> Text {
 
   match request {
     :order(order) => @give_order(order, line)
-    :orders => desk.orders(@orders)
+    :orders => order_answers.listing(@orders)
     :undo(number) => @undo(number)
     :run => @run_month()
     :report => report.page(@last_month else return too_early)
     :trial => @trial()
     :calls(kind, filters) => daybook.calls(@last_month else return too_early, kind, filters)
-    :routes => desk.routes(@game.company.network)
+    :routes => routes_page.page(@game.company.network)
     :map => valley_map.page(@game.company) + "\n" + @briefing()
-    :help => desk.help()
+    :help => help.page()
     :quit => {
       @has_quit = true
       "Ringing off. Goodbye.\n"
@@ -109,8 +112,8 @@ fn Session.give_order(edit self, order: Order, line: Str) -> Text {
   before = @game.company
   edit firm = @game.company
   price = firm.price(order)
-  firm.carry_out(order) catch reason { return desk.refusal(reason) }
-  confirmation = desk.confirmation(order, before.network, firm.network)
+  firm.carry_out(order) catch reason { return order_answers.refusal(reason) }
+  confirmation = order_answers.confirmation(order, before.network, firm.network)
   @orders.push(StandingOrder { typed: line, order, before })
   bill = if price > 0 {
     "That cost {dollars(price)}, which leaves {dollars(firm.cash)}.\n"
@@ -149,11 +152,11 @@ fn Session.undo(edit self, chosen: Count?) -> Text {
   }
 
   undone = order_book.take_back(edit @orders, edit @game.company, number - 1) catch dependent {
-    return desk.undo_refusal(number, dependent)
+    return order_answers.undo_refusal(number, dependent)
   }
 
   opening = if @orders.is_empty() { @game.company.network } else { @orders[0].before.network }
-  desk.undo_confirmation(undone, @game.company, opening)
+  order_answers.undo_confirmation(undone, @game.company, opening)
 }
 
 // The game changes as the month's report says, and nothing that has been used for a month can be

@@ -1,53 +1,10 @@
-// What the player sees while planning a month.
-import printf
-import ./command { Mistake, Verb }
+// What the player is told of orders, as they're given, listed and taken back.
 import ./company { Company, DetourList, Order, Refusal }
-import ./day
-import ./network { Network, calls_per_operator }
+import ./network { Network }
 import ./order_book { Dependent, Repricing, StandingOrder, Undo }
-import ./prose { dollars, sentence_listing_calls, titles, wrapped }
-import ./route { Route }
-import ./valley { Link, Village }
-import ./warnings
-
-pub fn help() -> Text {
-  commands = prose.columns(Verb.all.map(verb => ["  {verb.example}", "{verb.meaning}"]), numbers: 0)
-  advice = """
-    A village's first letter is enough to name it. A route is for calls one way.
-    "route A D none" clears a list, and "all" can stand for either end, as in
-    "route all all via C". That clears Coldwell's own lists, for calls to and from
-    it, since they can't go via C.
-
-    To list fewer calls, add "lost", "detours", a village or an hour, as in
-    "calls gossip lost A 14". A village picks each try for which any route that's
-    shown, wired or not, begins, ends or passes there. All the filters apply.
-
-    A call holds a circuit on each link of its route, and a place at each exchange.
-    An operator minds {calls_per_operator} calls at once. Each exchange in the middle makes the line
-    fainter and the call {day.minutes_per_extra_exchange} minutes longer.
-
-    A call's first choice is its first wired route, and may take any free circuit.
-    A later route has to leave each wire's reserve free. "reserve A C 0" clears a
-    reserve, and "all" can stand for either end. A reserve pays where detours help
-    on market day but make the gossip worse: try 1 on wires with several circuits.
-    It does nothing where no call has a second choice.
-
-    A trial is free and changes nothing. It has last month's market, news and
-    subscribers, so you can give orders, type "trial", and "undo" what doesn't pay.
-
-    "orders" numbers this month's orders. After "undo 2", it's as if you had given
-    only the others, so a later order for the same wire may now pay for its poles.
-    You can't take back an order while a later one needs it.
-
-    Poles cost ${company.poles_per_mile} a mile. Each circuit costs ${company.circuit_per_mile} a mile, then ${company.upkeep_per_mile} a mile a month.
-    An operator costs ${company.training} to train, and ${company.wage} a month. A subscriber pays ${company.rent} a month,
-    and every {company.calls_per_toll_dollar} calls between villages on the sample days earn $1.
-
-    Subscribers who lose no more than a tenth of their calls recommend the
-    telephone to their friends. Those who lose a quarter may give it up.
-    """
-  "{commands}\n{advice}\n"
-}
+import ./prose { dollars, sentence_listing_calls, wrapped }
+import ./routes_page { instructions }
+import ./valley { Link }
 
 // `before` is the network as the order found it, and `network` is as the order has left it.
 pub fn confirmation(order: Order, before: Network, network: Network) -> Text {
@@ -145,24 +102,7 @@ pub fn undo_refusal(number: Int, dependent: Dependent) -> Text {
   )
 }
 
-pub fn correction(mistake: Mistake) -> Text {
-  wrapped(match mistake {
-    :unknown_verb(word) => "There's no command {quoted(word)}. Type \"help\" for the list."
-    :usage(verb) => "Write it like this: {verb.example}"
-    :unknown_village(word) => "There's no village {quoted(word)}. Try {titles(Village.all, ", ")}."
-    :unknown_day(word) => "There's no sample day {quoted(word)}. Try quiet, market or gossip."
-    :unknown_filter(word) =>
-      "Can't pick calls by {quoted(word)}. Try lost, detours, a village or an hour."
-    :same_village => "Name two different villages. Calls within one need only an operator."
-    :bad_count(word) => "{quoted(word)} won't do as a count. Try 1, 2 or 3."
-    :visits_twice(via) => "Going via {titles(via, "-")} would visit an exchange twice."
-    :listed_twice(via) => "The way via {titles(via, "-")} is in the list twice."
-  })
-}
-
-fn quoted(typed: Str) -> Text { "\"{printf.replace_control_chars(typed)}\"" }
-
-pub fn orders(book: [StandingOrder]) -> Text {
+pub fn listing(book: [StandingOrder]) -> Text {
   if book.is_empty() { return "No orders stand this month.\n" }
   var page = ""
   for at, standing in book {
@@ -172,33 +112,4 @@ pub fn orders(book: [StandingOrder]) -> Text {
   }
 
   page
-}
-
-pub fn routes(network: Network) -> Text {
-  var page = ""
-  for from in Village.all {
-    for to in Village.all {
-      if not network.detours_for(from, to).is_empty() { page += instructions(network, from, to) }
-    }
-  }
-
-  if page.is_empty() { page = "Every exchange tries only the direct line.\n" }
-  page + reserves(network) + warnings.about(network)
-}
-
-fn reserves(network: Network) -> Text {
-  reserved = Link.all
-    .filter(link => network.reserve(link) > 0)
-    .map(link => "{link.title()} {network.reserve(link)} of {network.circuits(link)}")
-  if reserved.is_empty() { return "" }
-  wrapped("Reserved: {reserved.join(", ")}.", indent: 2)
-}
-
-fn instructions(network: Network, from: Village, to: Village) -> Text {
-  steps = network.routes(from, to).map(route => step(network, route)).join(", ")
-  wrapped("{from.title} to {to.title}: {steps}", indent: 2)
-}
-
-fn step(network: Network, route: Route) -> Text {
-  prose.initials(route) + if network.missing_wire(route) is none { "" } else { " (unwired)" }
 }
