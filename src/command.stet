@@ -65,9 +65,7 @@ fn parse_words(words: [Str]) -> Command? {
   }
 
   claim if succeeds and words is ["route", from, to, "none"] {
-    result is some(:order(:route(lists)))
-      and are_named(lists.map(list => (list.from, list.to)), from, to)
-      and every list in lists { list.detours.is_empty() }
+    result is some(:order(:clear_routes(ends))) and are_named(ends, from, to)
   }
 
   first = try words.first()
@@ -81,7 +79,7 @@ fn parse_words(words: [Str]) -> Command? {
     (:hire, [village, count]) => :order(:hire(parse_village(village), parse_count(count)))
     (:dismiss, [village]) => :order(:dismiss(parse_village(village), 1))
     (:dismiss, [village, count]) => :order(:dismiss(parse_village(village), parse_count(count)))
-    (:route, [from, to, "none"]) => :order(:route(detour_lists(parse_ends(from, to), [])))
+    (:route, [from, to, "none"]) => :order(:clear_routes(parse_ends(from, to)))
     (:route, [from, to, "via", ..]) =>
       :order(:route(detour_lists(parse_ends(from, to), parse_alternatives(words[4..]))))
     (:reserve, [a, b]) => :order(parse_reserve_order(a, b, "1"))

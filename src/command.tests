@@ -10,6 +10,7 @@ test parse {
   "hire d 4"                      => :order(:hire(:dunmere, 4))
   "dismiss b"                     => :order(:dismiss(:bramley, 1))
   "dismiss b 2"                   => :order(:dismiss(:bramley, 2))
+  "route a d none"                => :order(:clear_routes([(:ashby, :dunmere)]))
   "reserve c a"                   => :order(:reserve(:ac, 1))
   "reserve a c 0"                 => :order(:reserve(:ac, 0))
   "reserve all c"                 => :order(:reserve_up_to([:ac, :bc, :cd, :ce, :cf], 1))
@@ -83,7 +84,6 @@ fn lists_in(line: Str) -> List<DetourList> {
 test "alternatives keep the order in which they were typed" {
   expect lists_in("route a d via f e" + each(" or ", ",", ", or ") + "c")
     == [DetourList { from: :ashby, to: :dunmere, detours: [route_of("AFED"), route_of("ACD")] }]
-  expect lists_in("route a d none") == [DetourList { from: :ashby, to: :dunmere, detours: [] }]
 }
 
 test "with all, each exchange gets the alternatives that make sense for it" {

@@ -27,6 +27,7 @@ pub type Order =
   | hire(Village, Count)
   | dismiss(Village, Count)
   | route(List<DetourList>)
+  | clear_routes(List<(Village, Village)>)  // By the caller's village and the callee's.
   | reserve(Link, Reserve)
   | reserve_up_to(List<Link>, Reserve)  // A wire that has fewer circuits reserves them all.
 
@@ -52,7 +53,12 @@ pub fn Company.price(self, order: Order) -> i128 {
       (i128(count) * circuit_per_mile + poles) * link.miles
     }
     :hire(_, count) => i128(count) * training
-    :cut(_, _) | :dismiss(_, _) | :route(_) | :reserve(_, _) | :reserve_up_to(_, _) => 0
+    :cut(_, _)
+      | :dismiss(_, _)
+      | :route(_)
+      | :clear_routes(_)
+      | :reserve(_, _)
+      | :reserve_up_to(_, _) => 0
   }
 }
 
@@ -62,7 +68,7 @@ pub spec fn Company.can_carry_out(self, order: Order) -> Bool {
     :cut(link, count) => count <= @network.circuits(link)
     :reserve(link, count) => count <= @network.circuits(link)
     :dismiss(village, count) => count <= @network.operators(village)
-    :route(_) | :reserve_up_to(_, _) => true
+    :route(_) | :clear_routes(_) | :reserve_up_to(_, _) => true
   }
 }
 
@@ -77,8 +83,7 @@ pub spec fn is_carried_out(order: Order, before: Network, after: Network) -> Boo
     })
     and every from: Village {
       every to: Village {
-        lists = if order is :route(given) { given } else { [] }
-        after.detours_for(from, to) == detours_after(lists, before, from, to)
+        after.detours_for(from, to) == detours_after(order, before, from, to)
       }
     }
 }
@@ -108,11 +113,19 @@ spec fn operators_added(order: Order, village: Village) -> Int {
   }
 }
 
+spec fn detours_after(order: Order, before: Network, from: Village, to: Village) -> [Route] {
+  match order {
+    :route(lists) => last_listed(lists, before, from, to)
+    :clear_routes(named) if named.has((from, to)) => []
+    else => before.detours_for(from, to)
+  }
+}
+
 // The last of the lists that's for these calls, or else the one that they had before.
-spec fn detours_after(lists: [DetourList], before: Network, from: Village, to: Village) -> [Route] {
+spec fn last_listed(lists: [DetourList], before: Network, from: Village, to: Village) -> [Route] {
   last = lists.last() else return before.detours_for(from, to)
   if last.from == from and last.to == to { return last.detours }
-  detours_after(lists[..lists.size - 1], before, from, to)
+  last_listed(lists[..lists.size - 1], before, from, to)
 }
 
 pub fn Company.carry_out(edit self, order: Order) {
@@ -155,6 +168,11 @@ pub fn Company.carry_out(edit self, order: Order) {
       invariant is_carried_out(:route(lists[..at]), old @network, @network)
 
       @network.set_detours(list.from, list.to, list.detours)
+    }
+    :clear_routes(ends) => for at, (from, to) in ends {
+      invariant is_carried_out(:clear_routes(ends[..at]), old @network, @network)
+
+      @network.set_detours(from, to, [])
     }
     :reserve(link, count) => {
       circuits = @network.circuits(link)

@@ -16,8 +16,9 @@ pub fn confirmation(order: Order, before: Network, network: Network) -> Text {
       "{village.title} now has {staff}, for {network.call_limit(village)} calls at once.\n"
     }
     :route([list]) => instructions(network, list.from, list.to)
-    :route(lists) => "Rewrote {lists.size} lists of alternatives. Type \"routes\" to see them.\n"
-      + emptied_lists(lists, before)
+    :route(lists) => rewritten_lists(lists.size) + emptied_lists(lists, before)
+    :clear_routes([(from, to)]) => instructions(network, from, to)
+    :clear_routes(ends) => rewritten_lists(ends.size)
     :reserve(link, _) => new_reserve(network, link)
     :reserve_up_to(links, _) => {
       wires = links.count(link => network.circuits(link) > 0).with_noun("wire", "wires")
@@ -26,9 +27,12 @@ pub fn confirmation(order: Order, before: Network, network: Network) -> Text {
   }
 }
 
+fn rewritten_lists(count: Int) -> Text {
+  "Rewrote {count} lists of alternatives. Type \"routes\" to see them.\n"
+}
+
+// With "all", a call may be able to use none of the alternatives, and so lose those that it had.
 fn emptied_lists(lists: [DetourList], before: Network) -> Text {
-  // Only `route … none` has no alternative for any of its calls, and it's meant to empty them.
-  if lists.all(list => list.detours.is_empty()) { return "" }
   emptied = lists.filter(
     list => list.detours.is_empty() and not before.detours_for(list.from, list.to).is_empty()
   )
@@ -68,7 +72,12 @@ fn losses(undo: Undo, network: Network, opening: Network) -> Text {
       opening.operators(village),
       prose.operators,
     )
-    :cut(_, _) | :dismiss(_, _) | :route(_) | :reserve(_, _) | :reserve_up_to(_, _) => ""
+    :cut(_, _)
+      | :dismiss(_, _)
+      | :route(_)
+      | :clear_routes(_)
+      | :reserve(_, _)
+      | :reserve_up_to(_, _) => ""
   }
 }
 
