@@ -6,22 +6,30 @@ import ./prose { dollars, sentence_listing_calls, wrapped }
 import ./routes_page { instructions }
 import ./valley { Link }
 
-// `before` is the network as the order found it, and `network` is as the order has left it.
-pub fn confirmation(order: Order, before: Network, network: Network) -> Text {
+// `firm` is the company as the order has left it.
+pub fn confirmation(given: StandingOrder, firm: Company) -> Text {
+  effect(given.order, given.before.network, firm.network) + bill(given.cost(), firm.cash)
+}
+
+fn bill(cost: i128, cash: Int) -> Text {
+  if cost > 0 { "That cost {dollars(cost)}, which leaves {dollars(cash)}.\n" } else { "" }
+}
+
+fn effect(order: Order, before: Network, after: Network) -> Text {
   match order {
     :wire(link, _) | :cut(link, _) =>
-      "{link.title()} now has {prose.circuits(network.circuits(link))}.\n"
+      "{link.title()} now has {prose.circuits(after.circuits(link))}.\n"
     :hire(village, _) | :dismiss(village, _) => {
-      staff = prose.operators(network.operators(village))
-      "{village.title} now has {staff}, for {network.call_limit(village)} calls at once.\n"
+      staff = prose.operators(after.operators(village))
+      "{village.title} now has {staff}, for {after.call_limit(village)} calls at once.\n"
     }
-    :route([list]) => instructions(network, list.from, list.to)
+    :route([list]) => instructions(after, list.from, list.to)
     :route(lists) => rewritten_lists(lists.size) + emptied_lists(lists, before)
-    :clear_routes([(from, to)]) => instructions(network, from, to)
+    :clear_routes([(from, to)]) => instructions(after, from, to)
     :clear_routes(ends) => rewritten_lists(ends.size)
-    :reserve(link, _) => new_reserve(network, link)
+    :reserve(link, _) => new_reserve(after, link)
     :reserve_up_to(links, _) => {
-      wires = links.count(link => network.circuits(link) > 0).with_noun("wire", "wires")
+      wires = links.count(link => after.circuits(link) > 0).with_noun("wire", "wires")
       "Set the reserve on {wires}. Type \"routes\" to see them.\n"
     }
   }
@@ -116,8 +124,8 @@ pub fn listing(book: [StandingOrder]) -> Text {
   var page = ""
   for at, standing in book {
     words = standing.typed.words().list().join(" ")
-    bill = if standing.cost() > 0 { " ({dollars(standing.cost())})" } else { "" }
-    page += wrapped("{at + 1}. {words}{bill}", indent: 2)
+    price = if standing.cost() > 0 { " ({dollars(standing.cost())})" } else { "" }
+    page += wrapped("{at + 1}. {words}{price}", indent: 2)
   }
 
   page

@@ -109,19 +109,11 @@ fn Session.give_order(edit self, order: Order, line: Str) -> Text {
   claim @follows_order(old self, order, line)
 
   if @game.ending() is not none { return game_over }
-  before = @game.company
-  edit firm = @game.company
-  price = firm.price(order)
-  firm.carry_out(order) catch reason { return order_answers.refusal(reason) }
-  confirmation = order_answers.confirmation(order, before.network, firm.network)
-  @orders.push(StandingOrder { typed: line, order, before })
-  bill = if price > 0 {
-    "That cost {dollars(price)}, which leaves {dollars(firm.cash)}.\n"
-  } else {
-    ""
-  }
-
-  confirmation + bill
+  given = StandingOrder { typed: line, order, before: @game.company }
+  @game.company.carry_out(order) catch reason { return order_answers.refusal(reason) }
+  answer = order_answers.confirmation(given, @game.company)
+  @orders.push(given)
+  answer
 }
 
 // Just that order goes, and the later ones start from the company that it found. An order that
