@@ -19,7 +19,7 @@ fn main() -> u8 {
 
 fn play(seed: Int) {
   var game = Session.new(seed), input = io.stdin()
-  io.write_stdout(game.opening())
+  io.write_stdout(game.welcome())
   while not game.has_quit and input.read_line() is some(line) {
     io.write_stdout(game.answer(line.utf8_lossy()))
   }

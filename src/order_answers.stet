@@ -1,7 +1,7 @@
 // What the player is told of orders, as they're given, listed and taken back.
 import ./company { Company, DetourList, Order, Refusal }
 import ./network { Network }
-import ./order_book { Dependent, Repricing, StandingOrder, Undo }
+import ./order_book { Dependent, Reduction, Repricing, StandingOrder, Undo }
 import ./prose { dollars, sentence_listing_calls, wrapped }
 import ./routes_page { instructions }
 import ./valley { Link }
@@ -27,7 +27,7 @@ fn effect(order: Order, before: Network, after: Network) -> Text {
     :route(lists) => rewritten_lists(lists.size) + emptied_lists(lists, before)
     :clear_routes([(from, to)]) => instructions(after, from, to)
     :clear_routes(ends) => rewritten_lists(ends.size)
-    :reserve(link, _) => new_reserve(after, link)
+    :reserve(link, _) => new_reserve(link, after.reserve(link), after.circuits(link))
     :reserve_up_to(links, _) => {
       wires = links.count(link => after.circuits(link) > 0).with_noun("wire", "wires")
       "Set the reserve on {wires}. Type \"routes\" to see them.\n"
@@ -49,49 +49,8 @@ fn emptied_lists(lists: [DetourList], before: Network) -> Text {
   })
 }
 
-fn new_reserve(network: Network, link: Link) -> Text {
-  circuits = prose.circuits(network.circuits(link))
-  "{link.title()} now reserves {network.reserve(link)} of {circuits}.\n"
-}
-
-// `firm` is as the undo has left it, and `opening` is the network that began the month.
-pub fn undo_confirmation(undo: Undo, firm: Company, opening: Network) -> Text {
-  "The order is taken back. The company has {dollars(firm.cash)}.\n"
-    + losses(undo, firm.network, opening)
-    + undo.repriced.map(new_cost).join("")
-}
-
-fn new_cost(change: Repricing) -> Text {
-  "Order {change.at + 1} now costs {dollars(change.cost)}, not {dollars(change.old_cost)}.\n"
-}
-
-// Without a `wire` or a `hire`, a cut or a dismissal that still stands can fall on what was there
-// before.
-fn losses(undo: Undo, network: Network, opening: Network) -> Text {
-  match undo.order {
-    :wire(link, _) => {
-      is_lowered = network.reserve(link) < undo.before.network.reserve(link)
-      shortfall(link.title(), network.circuits(link), opening.circuits(link), prose.circuits)
-        + if is_lowered { new_reserve(network, link) } else { "" }
-    }
-    :hire(village, _) => shortfall(
-      village.title,
-      network.operators(village),
-      opening.operators(village),
-      prose.operators,
-    )
-    :cut(_, _)
-      | :dismiss(_, _)
-      | :route(_)
-      | :clear_routes(_)
-      | :reserve(_, _)
-      | :reserve_up_to(_, _) => ""
-  }
-}
-
-fn shortfall(title: Str, count: Int, opening_count: Int, with_noun: fn(Int) -> Text) -> Text {
-  if count >= opening_count { return "" }
-  "{title} now has {with_noun(count)}, and began the month with {opening_count}.\n"
+fn new_reserve(link: Link, count: Int, circuits: Int) -> Text {
+  "{link.title()} now reserves {count} of {prose.circuits(circuits)}.\n"
 }
 
 pub fn refusal(reason: Refusal) -> Text {
@@ -106,19 +65,6 @@ pub fn refusal(reason: Refusal) -> Text {
   })
 }
 
-pub fn undo_refusal(number: Int, dependent: Dependent) -> Text {
-  trouble = match dependent.reason {
-    :too_dear(price, cash) => "cost {dollars(price)}, and the company would have {dollars(cash)}"
-    :too_few_circuits(link, _) => "have too few {link.title()} circuits to cut"
-    :too_few_operators(village, _) => "have too few operators at {village.title} to dismiss"
-    :too_few_to_reserve(link, _) => "have too few {link.title()} circuits to reserve"
-  }
-
-  wrapped(
-    "You can't take back order {number}: without it, order {dependent.at + 1} would {trouble}."
-  )
-}
-
 pub fn listing(book: [StandingOrder]) -> Text {
   if book.is_empty() { return "No orders stand this month.\n" }
   var page = ""
@@ -129,4 +75,41 @@ pub fn listing(book: [StandingOrder]) -> Text {
   }
 
   page
+}
+
+pub fn undo_confirmation(undo: Undo) -> Text {
+  "The order is taken back. The company has {dollars(undo.cash)}.\n"
+    + undo.reductions.map(reduction).join("")
+    + undo.repriced.map(new_cost).join("")
+}
+
+fn reduction(what: Reduction) -> Text {
+  match what {
+    :circuits(link, count, at_month_start) =>
+      shortfall(link.title(), prose.circuits(count), at_month_start)
+    :operators(village, count, at_month_start) =>
+      shortfall(village.title, prose.operators(count), at_month_start)
+    :reserve(link, count, circuits) => new_reserve(link, count, circuits)
+  }
+}
+
+fn shortfall(title: Str, left: Str, at_month_start: Int) -> Text {
+  "{title} now has {left}, and began the month with {at_month_start}.\n"
+}
+
+fn new_cost(change: Repricing) -> Text {
+  "Order {change.number} now costs {dollars(change.cost)}, not {dollars(change.old_cost)}.\n"
+}
+
+pub fn undo_refusal(number: Int, dependent: Dependent) -> Text {
+  trouble = match dependent.reason {
+    :too_dear(price, cash) => "cost {dollars(price)}, and the company would have {dollars(cash)}"
+    :too_few_circuits(link, _) => "have too few {link.title()} circuits to cut"
+    :too_few_operators(village, _) => "have too few operators at {village.title} to dismiss"
+    :too_few_to_reserve(link, _) => "have too few {link.title()} circuits to reserve"
+  }
+
+  wrapped(
+    "You can't take back order {number}: without it, order {dependent.number} would {trouble}."
+  )
 }

@@ -1,5 +1,7 @@
 // This month's orders that still stand, and how one is taken back.
 import ./company { Company, Order, Refusal, is_carried_out }
+import ./network { Network }
+import ./valley { Link, Village }
 
 // `before` is the company as the order found it.
 pub data StandingOrder { typed: Text, order: Order, before: Company }
@@ -42,14 +44,20 @@ pub spec fn is_needed_by(book: [StandingOrder], unwanted: Int, at: Int) -> Bool 
   }
 }
 
-// The order at this position would have been refused without the one that's being taken back.
-pub data Dependent { at: Int, reason: Refusal }
+// All that the player is told of an undo. `repriced` has the oldest order first.
+pub data Undo { cash: Int, reductions: List<Reduction>, repriced: List<Repricing> }
 
-// `at` is the order's position once the unwanted one has gone.
-pub data Repricing { at: Int, cost: i128, old_cost: i128 }
+// Something that an undo leaves lower than the player may expect.
+pub type Reduction =
+  | circuits(link: Link, count: Int, at_month_start: Int)
+  | operators(village: Village, count: Int, at_month_start: Int)
+  | reserve(link: Link, count: Int, circuits: Int)
 
-// `before` is the company as the undo found it. `repriced` has the oldest order first.
-pub data Undo { order: Order, before: Company, repriced: List<Repricing> }
+// Here and in Dependent, `number` is the one that `orders` would show next, so it counts from 1.
+pub data Repricing { number: Int, cost: i128, old_cost: i128 }
+
+// This order would have been refused without the unwanted one, so both still stand.
+pub data Dependent { number: Int, reason: Refusal }
 
 // Whether these are just the orders whose cost is different without the unwanted one, oldest first.
 // `book` is what's left of `was`.
@@ -61,17 +69,17 @@ spec fn lists_new_costs(
 ) -> Bool {
   book.size < was.size
     and (every change in repriced {
-      0 <= unwanted <= change.at < book.size
-        and change.cost == book[change.at].cost()
-        and change.old_cost == was[change.at + 1].cost()
+      0 <= unwanted < change.number <= book.size
+        and change.cost == book[change.number - 1].cost()
+        and change.old_cost == was[change.number].cost()
         and change.cost != change.old_cost
     })
     and (every at in 0..book.size {
       if at >= unwanted and book[at].cost() != was[at + 1].cost() {
-        repriced.any(change => change.at == at)
+        repriced.any(change => change.number == at + 1)
       }
     })
-    and every i in 1..repriced.size { repriced[i - 1].at < repriced[i].at }
+    and every i in 1..repriced.size { repriced[i - 1].number < repriced[i].number }
 }
 
 // Leaves the book and the company as if only the other orders had been given. The later ones are
@@ -96,12 +104,13 @@ pub fn take_back(edit book: List<StandingOrder>, edit firm: Company, unwanted: I
   // The cash that comes back is the order's cost, adjusted by just the changes that are reported.
   claim if succeeds {
     lists_new_costs(result.repriced, book, old book, unwanted)
+      and result.cash == firm.cash
       and firm.cash - (old firm).cash
         == (old book)[unwanted].cost()
           + result.repriced.sum(change => change.old_cost - change.cost)
   }
 
-  claim if fails Dependent { at, .. } { is_needed_by(book, unwanted, at) }
+  claim if fails Dependent { number, .. } { is_needed_by(book, unwanted, number - 1) }
 
   var rebuilt = copy book[unwanted].before, later = List<StandingOrder>()
   var repriced = List<Repricing>()
@@ -113,16 +122,53 @@ pub fn take_back(edit book: List<StandingOrder>, edit firm: Company, unwanted: I
       == book[unwanted].cost() + repriced.sum(change => change.old_cost - change.cost)
 
     again = StandingOrder { ..book[at], before: rebuilt }
-    rebuilt.carry_out(again.order) catch reason { fail Dependent { at, reason } }
+    rebuilt.carry_out(again.order) catch reason { fail Dependent { number: at + 1, reason } }
     if again.cost() != book[at].cost() {
-      repriced.push(Repricing { at: at - 1, cost: again.cost(), old_cost: book[at].cost() })
+      new_number = unwanted + later.size + 1
+      repriced.push(Repricing { number: new_number, cost: again.cost(), old_cost: book[at].cost() })
     }
 
     later.push(again)
   }
 
-  removed = book.remove(unwanted)
+  month_start = book[0].before.network
+  reductions = reductions_without(book[unwanted].order, month_start, firm.network, rebuilt.network)
   book.truncate(unwanted)
   book.append(later)
-  Undo { order: removed.order, before: replace(edit firm, rebuilt), repriced }
+  firm = rebuilt
+  Undo { cash: firm.cash, reductions, repriced }
+}
+
+// Without a `wire` or a `hire`, a cut or a dismissal that still stands can fall on what the month
+// began with, and a reserve can have fewer circuits to fit. `before` and `after` are the network on
+// each side of the undo.
+fn reductions_without(
+  unwanted: Order,
+  month_start: Network,
+  before: Network,
+  after: Network,
+) -> List<Reduction> {
+  var found = List<Reduction>()
+  match unwanted {
+    :wire(link, _) => {
+      if after.circuits(link) < month_start.circuits(link) {
+        found.push(:circuits(link, after.circuits(link), month_start.circuits(link)))
+      }
+
+      if after.reserve(link) < before.reserve(link) {
+        found.push(:reserve(link, after.reserve(link), after.circuits(link)))
+      }
+    }
+    :hire(village, _) => if after.operators(village) < month_start.operators(village) {
+      found.push(:operators(village, after.operators(village), month_start.operators(village)))
+    }
+    :cut(_, _)
+      | :dismiss(_, _)
+      | :route(_)
+      | :clear_routes(_)
+      | :reserve(_, _)
+      | :reserve_up_to(_, _) => {}
+  }
+
+  found
 }

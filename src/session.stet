@@ -33,8 +33,8 @@ pub type Session {
 
 pub fn Session.new(seed: Int) -> Session { Session { seed, game: Game.new(seed) } }
 
-pub fn Session.opening(self) -> Text {
-  welcome = """
+pub fn Session.welcome(self) -> Text {
+  greeting = """
     THE VALLEY TELEPHONE COMPANY (seed {@seed})
 
     Six villages, {population} households, and not a yard of wire between them. You have a
@@ -44,7 +44,7 @@ pub fn Session.opening(self) -> Text {
     To begin, join each village to Coldwell, as in "wire Ashby Coldwell 2". Then
     type "route all all via Coldwell" and "run". Type "help" for the rest.
     """
-  "{welcome}\n\n{valley_map.page(@game.company)}\n{@briefing()}"
+  "{greeting}\n\n{valley_map.page(@game.company)}\n{@briefing()}"
 }
 
 pub fn Session.answer(edit self, line: Str) -> Text {
@@ -147,8 +147,7 @@ fn Session.undo(edit self, chosen: Count?) -> Text {
     return order_answers.undo_refusal(number, dependent)
   }
 
-  opening = if @orders.is_empty() { @game.company.network } else { @orders[0].before.network }
-  order_answers.undo_confirmation(undone, @game.company, opening)
+  order_answers.undo_confirmation(undone)
 }
 
 // The game changes as the month's report says, and nothing that has been used for a month can be
