@@ -1,4 +1,5 @@
 // The calls in progress on a network, and how the operators put a new one through.
+import ./first_choice
 import ./network { Network }
 import ./people { Person, residents }
 import ./route { Route }
@@ -123,8 +124,9 @@ pub fn Switchboard.is_talking(self, person: Person) -> Bool {
   @calls.any(call => call.involves(person))
 }
 
-// `is_later` says that the route comes after the call's first choice.
-fn Switchboard.obstacle(self, route: Route, is_later: Bool) -> Obstacle? {
+// `passed_over` has the call's earlier routes.
+fn Switchboard.obstacle(self, route: Route, passed_over: [BlockedRoute]) -> Obstacle? {
+  spec is_later = first_choice.is_among(passed_over)
   claim if result is some(found) {
     is_in_the_way(@network, @calls, found, route)
   } else {
@@ -144,7 +146,7 @@ fn Switchboard.obstacle(self, route: Route, is_later: Bool) -> Obstacle? {
     if @circuits_in_use(link) == @network.circuits(link) { return :circuits_busy(link) }
   }
 
-  if not is_later { return none }
+  if not first_choice.is_among(passed_over) { return none }
   for link in route.links {
     free = @network.circuits(link) - @circuits_in_use(link)
     if free <= @network.reserve(link) { return :circuits_reserved(link) }
@@ -196,17 +198,16 @@ fn Switchboard.try_routes(self, routes: [Route], callee: Person) -> Attempt {
   claim follows_list(@network, @calls, result, routes)
   claim if result.outcome is not :lost { (result.outcome is :engaged(_)) == @is_talking(callee) }
 
-  var blocked = List<BlockedRoute>(), is_later = false
+  var blocked = List<BlockedRoute>()
   for at, route in routes {
-    invariant is_later == is_later_route(@network, routes, at)
+    invariant first_choice.is_among(blocked) == is_later_route(@network, routes, at)
 
-    obstacle = @obstacle(route, is_later) else {
+    obstacle = @obstacle(route, blocked) else {
       outcome: Outcome = if @is_talking(callee) { :engaged(route) } else { :connected(route) }
       return Attempt { blocked, outcome }
     }
 
     blocked.push(BlockedRoute { route, obstacle })
-    if obstacle is not :no_wire(_) { is_later = true }
   }
 
   Attempt { blocked, outcome: :lost }

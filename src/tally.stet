@@ -1,5 +1,6 @@
 // Adds up days' logs: what became of the calls, and how hard the network worked.
 import ./day { DayLog, Entry, evening, morning }
+import ./first_choice
 import ./network { Network }
 import ./route { Route }
 import ./switchboard { Obstacle }
@@ -35,16 +36,10 @@ pub spec fn calls_between_villages(log: DayLog) -> Int {
   )
 }
 
-// What blocked the first route that's wired all the way. It's none if that was clear, or if no
-// route is wired.
-fn first_choice_obstacle(entry: Entry) -> Obstacle? {
-  entry.attempt.blocked.first_where(each => each.obstacle is not :no_wire(_))?.obstacle
-}
-
 // A lost call is put down to what blocked its first choice, or else to the direct line's missing
 // wire.
 fn chief_obstacle(entry: Entry) -> Obstacle {
-  first_choice_obstacle(entry) else entry.attempt.blocked[0].obstacle
+  first_choice.obstacle(entry.attempt.blocked) else entry.attempt.blocked[0].obstacle
 }
 
 pub data Loss { obstacle: Obstacle, calls: Int }
@@ -118,7 +113,7 @@ fn Usage.add_day(edit self, log: DayLog, network: Network) {
     }
 
     going_on.retain(talk => talk.end > entry.minute)
-    is_later = first_choice_obstacle(entry) is not none
+    is_later = first_choice.is_among(entry.attempt.blocked)
     for link in route.links {
       others = going_on.count(talk => talk.route.links.has(link))
       reserved = if is_later { network.reserve(link) } else { 0 }
