@@ -1,7 +1,7 @@
 // The calls in progress on a network, and how the operators put a new one through.
 import ./first_choice
 import ./network { Network }
-import ./people { Person, residents }
+import ./people { Person }
 import ./route { Route }
 import ./valley { Link, Village, link_count, village_count }
 
@@ -155,23 +155,36 @@ fn Switchboard.obstacle(self, route: Route, passed_over: [BlockedRoute]) -> Obst
   none
 }
 
-// Whether the attempt went down the list in order, passed over only routes that were really
+// Whether the operator went down the list in order, passed over only routes that were really
 // blocked, and stopped at the first clear one.
-spec fn follows_list(network: Network, calls: [Call], attempt: Attempt, routes: [Route]) -> Bool {
-  tried = attempt.blocked.size
+spec fn follows_list(
+  network: Network,
+  calls: [Call],
+  routes: [Route],
+  passed_over: [BlockedRoute],
+  clear: Route?,
+) -> Bool {
+  tried = passed_over.size
   tried <= routes.size
-    and (every at, blocked in attempt.blocked {
+    and (every at, blocked in passed_over {
       blocked.route == routes[at]
         and is_in_the_way(network, calls, blocked.obstacle, blocked.route)
         and is_named_first(network, calls, blocked.obstacle, blocked.route)
         and (blocked.obstacle is not :circuits_reserved(_) or is_later_route(network, routes, at))
     })
-    and match attempt.outcome {
-      :connected(route) | :engaged(route) => tried < routes.size
+    and match clear {
+      some(route) => tried < routes.size
         and route == routes[tried]
         and is_clear(network, calls, route, is_later_route(network, routes, tried))
-      :lost => tried == routes.size
+      none => tried == routes.size
     }
+}
+
+spec fn clear_route(outcome: Outcome) -> Route? {
+  match outcome {
+    :connected(route) | :engaged(route) => route
+    :lost => none
+  }
 }
 
 // Whether this is what comes of a call that's placed while `calls` are going on.
@@ -185,7 +198,13 @@ pub spec fn was_fairly_tried(
   caller.village() returns _
     and callee.village() returns _
     and network.routes(caller.village(), callee.village()) returns _
-    and follows_list(network, calls, attempt, network.routes(caller.village(), callee.village()))
+    and follows_list(
+      network,
+      calls,
+      network.routes(caller.village(), callee.village()),
+      attempt.blocked,
+      clear_route(attempt.outcome),
+    )
     and not calls.any(call => call.involves(caller))
     and match attempt.outcome {
       :connected(_) => not calls.any(call => call.involves(callee))
@@ -194,23 +213,21 @@ pub spec fn was_fairly_tried(
     }
 }
 
-fn Switchboard.try_routes(self, routes: [Route], callee: Person) -> Attempt {
-  claim follows_list(@network, @calls, result, routes)
-  claim if result.outcome is not :lost { (result.outcome is :engaged(_)) == @is_talking(callee) }
+// The routes that were passed over, and then the clear one, if there was one.
+data Search { blocked: List<BlockedRoute>, clear: Route? }
+
+fn Switchboard.find_route(self, routes: [Route]) -> Search {
+  claim follows_list(@network, @calls, routes, result.blocked, result.clear)
 
   var blocked = List<BlockedRoute>()
   for at, route in routes {
     invariant first_choice.is_among(blocked) == is_later_route(@network, routes, at)
 
-    obstacle = @obstacle(route, blocked) else {
-      outcome: Outcome = if @is_talking(callee) { :engaged(route) } else { :connected(route) }
-      return Attempt { blocked, outcome }
-    }
-
+    obstacle = @obstacle(route, blocked) else return Search { blocked, clear: route }
     blocked.push(BlockedRoute { route, obstacle })
   }
 
-  Attempt { blocked, outcome: :lost }
+  Search { blocked, clear: none }
 }
 
 spec fn has_no_clear_route(network: Network, calls: [Call], routes: [Route]) -> Bool {
@@ -234,8 +251,7 @@ pub fn Switchboard.would_lose(self, from: Village, to: Village) -> Bool {
     }
   }
 
-  anyone = residents(to)[0]  // The callee only matters once a route is clear.
-  @try_routes(@network.routes(from, to), anyone).outcome is :lost
+  @find_route(@network.routes(from, to)).clear is none
 }
 
 spec fn has_wired_route(network: Network, passed_over: [BlockedRoute]) -> Bool {
@@ -269,14 +285,14 @@ pub fn Switchboard.place(edit self, caller: Person, callee: Person) -> Attempt {
   claim if result.outcome is :connected(route) { route.runs(caller.village(), callee.village()) }
   claim identical(@network, old @network)
 
-  attempt = @try_routes(@network.routes(caller.village(), callee.village()), callee)
-  if attempt.outcome is :connected(route) {
-    add_to_links(edit @calls_by_link, route, 1)
-    add_to_stops(edit @calls_by_village, route, 1)
-    @calls.push(Call { caller, callee, route })
-  }
+  Search { blocked, clear } = @find_route(@network.routes(caller.village(), callee.village()))
+  route = take clear else return Attempt { blocked, outcome: :lost }
+  if @is_talking(callee) { return Attempt { blocked, outcome: :engaged(route) } }
 
-  attempt
+  add_to_links(edit @calls_by_link, route, 1)
+  add_to_stops(edit @calls_by_village, route, 1)
+  @calls.push(Call { caller, callee, route })
+  Attempt { blocked, outcome: :connected(route) }
 }
 
 // Ends this person's call, and no other.
