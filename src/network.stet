@@ -38,7 +38,10 @@ pub fn Network.call_limit(self, village: Village) -> Int {
   @operators(village) * calls_per_operator
 }
 
+// A reserve has to fit its wire, so this also lowers one that's more than `count`.
 pub fn Network.set_circuits(edit self, link: Link, count: Size) {
+  claim @reserve(link) == min((old self).reserve(link), count)
+
   @circuits_by_link[Int(link)] = count
   @reserves_by_link[Int(link)] = min(@reserves_by_link[Int(link)], count)
 }
