@@ -4,7 +4,8 @@ import ./day { DayLog, Entry, Purpose }
 import ./game { MonthResult }
 import ./people { Person }
 import ./prose
-import ./tally { Fate, Usage }
+import ./tally { Fate }
+import ./traffic
 import ./valley { Link, Village }
 
 pub type Filter = lost | detours | village(Village) | hour(Int)
@@ -83,17 +84,16 @@ fn mark_of(entry: Entry) -> Str {
 
 fn aftermath(month: MonthResult) -> Text {
   log = month.day(:gossip)
-  usage = Usage.of([log], month.network)
   var text = "The news reached {log.heard_news.size} people."
-  if usage.peak_circuits > 0 {
+  if traffic.busiest_moment(log) is some(peak) {
     strung = Link.all.sum(link => month.network.circuits(link))
-    share = if usage.peak_circuits == strung {
+    share = if peak.circuits == strung {
       "every circuit in the valley"
     } else {
-      "{usage.peak_circuits} of {strung} circuits"
+      "{peak.circuits} of {strung} circuits"
     }
 
-    text += " At {clock(usage.peak_minute)}, calls filled {share}."
+    text += " At {clock(peak.minute)}, calls filled {share}."
   }
 
   "{text}\nFor every call, type \"calls quiet\", \"calls market\" or \"calls gossip\".\n"

@@ -6,7 +6,8 @@ import ./network { Network, calls_per_operator }
 import ./people { Person }
 import ./prose { dollars, wrapped }
 import ./switchboard { Obstacle }
-import ./tally { Fate, Load, Loss, Usage }
+import ./tally { Fate, Loss }
+import ./traffic { Load, Usage }
 import ./valley { Link, Village }
 
 pub fn page(month: MonthResult) -> Text {

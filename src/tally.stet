@@ -1,10 +1,8 @@
-// Adds up days' logs: what became of the calls, and how hard the network worked.
-import ./day { DayLog, Entry, evening, morning }
+// Adds up days' logs: what became of the calls, and what blocked them.
+import ./day { DayLog, Entry }
 import ./first_choice
-import ./network { Network }
-import ./route { Route }
 import ./switchboard { Obstacle }
-import ./valley { Link, Village, link_count, village_count }
+import ./valley { Link }
 
 // What became of a call in the end, which its last try decides.
 pub type Fate = direct | detoured | engaged | lost
@@ -68,72 +66,4 @@ pub fn turned_away(logs: [DayLog]) -> Map<Link, Int> {
   }
 
   times
-}
-
-// `minutes` adds up the time of every call. `peak` is the most calls at once.
-// `needed` may be more, since it takes a clear route to find that the callee is engaged, and a
-// later route is only clear with the reserve to spare.
-pub data Load { minutes: Int = 0, detour_minutes: Int = 0, peak: Int = 0, needed: Int = 0 }
-
-// Adds a try that found room beside `others` calls, and had to leave `reserved` circuits free.
-fn Load.add(edit self, entry: Entry, is_detour: Bool, others: Int, reserved: Int = 0) {
-  @needed = max(@needed, others + 1 + reserved)
-  :talks_until(end) = entry.sequel else return
-  @minutes += end - entry.minute
-  if is_detour { @detour_minutes += end - entry.minute }
-  @peak = max(@peak, others + 1)
-}
-
-pub type Usage {
-  links: [Load; link_count] = [Load {}; link_count],
-  exchanges: [Load; village_count] = [Load {}; village_count],
-  // A day runs from morning to evening, or until its last call ends if that's later.
-  pub readonly open_minutes: Int = 0,
-  pub readonly peak_circuits: Int = 0,
-  pub readonly peak_minute: Int = morning,
-}
-
-pub fn Usage.of(logs: [DayLog], network: Network) -> Usage {
-  var usage = Usage {}
-  for log in logs { usage.add_day(log, network) }
-  usage
-}
-
-pub fn Usage.link(self, link: Link) -> Load { @links[Int(link)] }
-pub fn Usage.exchange(self, village: Village) -> Load { @exchanges[Int(village)] }
-
-data Conversation { route: Route, end: Int }
-
-fn Usage.add_day(edit self, log: DayLog, network: Network) {
-  var going_on = List<Conversation>(), closing = evening
-  for entry in log.entries {
-    route = match entry.attempt.outcome {
-      :connected(clear) | :engaged(clear) => clear
-      :lost => continue
-    }
-
-    going_on.retain(talk => talk.end > entry.minute)
-    is_later = first_choice.is_among(entry.attempt.blocked)
-    for link in route.links {
-      others = going_on.count(talk => talk.route.links.has(link))
-      reserved = if is_later { network.reserve(link) } else { 0 }
-      @links[Int(link)].add(entry, route.is_detour(), others, reserved)
-    }
-
-    for stop in route.stops {
-      others = going_on.count(talk => talk.route.stops.has(stop))
-      @exchanges[Int(stop)].add(entry, route.via().has(stop), others)
-    }
-
-    :talks_until(end) = entry.sequel else continue  // The callee was engaged.
-    going_on.push(Conversation { route, end })
-    closing = max(closing, end)
-    circuits = going_on.sum(talk => talk.route.links.size)
-    if circuits > @peak_circuits {
-      @peak_circuits = circuits
-      @peak_minute = entry.minute
-    }
-  }
-
-  @open_minutes += closing - morning
 }
