@@ -8,5 +8,5 @@ pub fn obstacle(passed_over: [BlockedRoute]) -> Obstacle? {
   passed_over.first_where(blocked => blocked.obstacle is not :no_wire(_))?.obstacle
 }
 
-// If it is, the route that's tried next is a later route, and the reserves apply to it.
+// Once the first choice has been passed over, the reserves apply to every route that's tried.
 pub fn is_among(passed_over: [BlockedRoute]) -> Bool { obstacle(passed_over) is not none }

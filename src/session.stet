@@ -8,7 +8,7 @@ import ./help
 import ./order_answers
 import ./order_book { StandingOrder, accounts_for, are_same_orders, company_after, is_needed_by }
 import ./people { population }
-import ./prose { dollars, wrapped }
+import ./prose { dollars }
 import ./report
 import ./routes_page
 import ./valley_map

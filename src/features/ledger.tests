@@ -159,6 +159,7 @@ fn check_against_ledger(play: [Step]) {
   }
 }
 
+// The ledger keeps no routes and reads no text, so it's given only the other kinds of step.
 test "orders, undo and the accounts agree with a ledger kept on paper" (play: Steps) {
   set_time_limit(120s)
   check_against_ledger(
