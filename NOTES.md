@@ -23,65 +23,64 @@
     warning, and no other call is.
 
 ## Other rules
-- The game ends after twelve months, with a verdict on how many households subscribe. It ends early
-  if two months running close in debt, and that's bankruptcy even in December.
-- A game isn't saved. The same seed and the same commands play the same game again.
-- Detours are tried even when there's no direct wire, so a young network can work through a hub.
-- Operators limit how many calls an exchange carries at once, even those that only pass through.
-- Calls both ways share a link's circuits, but a list of alternatives is for calls one way.
-- With `all`, an alternative is left out of the lists for calls that begin or end on it. A list
-  that this empties is named even if none of its old alternatives was wired.
-- An alternative that's listed twice, or that suits none of the calls, refuses the whole command.
-  One that isn't wired yet is accepted, and marked.
-- A reserve is for calls both ways, and lasts from month to month. Setting one is a free order.
-- A reserve has to fit its wire. Reserving more is refused, though with `all`, each strung wire
-  that's covered reserves as much of the count as it can. A cut lowers a reserve only as far as the
-  circuits that remain, and stringing never raises one.
+**Orders**
 - Poles are paid for by whichever `wire` finds its link with no circuits. So they're paid for again
   once the last circuit has been cut, and an `undo` can move their cost from one order to another.
-- After `undo 2`, the company is as if only the other orders had been typed, so a later `reserve`
-  with `all` covers the wires that it would then have found. If a later order would then have been
-  refused, even for its new cost, the `undo` is refused and names the first such order. That holds
-  even for a reserve that has since been cleared.
-- Taking back a `wire` or a `hire` names a wire or exchange that's below its start of the month even
-  if it was below it already. A lowered reserve is measured from just before the `undo`.
-- An exchange's last operator can be dismissed, and then it carries no calls. The briefing and
-  `routes` warn of that, as they do of calls that have no wired route. They then name the calls
-  between two staffed villages that have a wired route, yet would be lost however quiet it is.
+- `route` replaces every list that it covers, so `route all all via C` empties Coldwell's own, for
+  calls both ways. A `route … via` names the lists that it empties, even if none of their old
+  alternatives was wired.
+- An alternative that's listed twice, or that suits none of the calls, refuses the whole command.
+  One that isn't wired yet is accepted, and marked.
+- A reserve is for calls both ways, lasts from month to month, and is free. Reserving more than a
+  wire has is refused, though with `all`, each strung wire that's covered reserves as much of the
+  count as it can.
+- An exchange's last operator can be dismissed, and then it carries no calls.
+
+**Taking an order back**
+- The later orders move up a number, and are carried out afresh, so a `reserve` with `all` covers
+  the wires that it would then have found. Each whose cost has changed is named by its new number.
+- If a later order would then have been refused, even for its new cost, the `undo` is refused and
+  names the first such order. That holds even for a reserve that has since been cleared.
+- Taking back a `wire` or a `hire` says so if that wire or exchange is left below its start of the
+  month, even if it was below it already. It also says if the wire's reserve is lower than it was
+  just before the `undo`.
+
+**Calls**
+- A call within one village needs an operator and no wire.
 - A wired route through an exchange with no operator is still a first choice, so a reserve can shut
   the routes after it.
-- A call within one village needs an operator and no wire, and earns no toll.
-- Tolls are earned on all three sample days. The replay earns nothing, and changes nobody's mind.
 - Circuits that are released in a minute are free for the calls that begin in that minute.
 - Each exchange in the middle of a route makes the call three minutes longer.
-- If several things block a route, a missing wire is named first, then operators, then circuits.
-  A reserve is named only if nothing else blocks it, and then it's the first along the route.
 - A caller who fails tries again within minutes: up to three tries for a chat, four about the
   market and six with news. Someone who is on another call waits, and that isn't a try.
-- A call's last try decides whether it counts as lost or as engaged. Engaged calls upset nobody.
-- The report puts each lost call down to what blocked its first fully wired route, or else to the
-  direct line's missing wire. `calls` shows what blocked each of its routes.
+- People only ring friends who subscribe. Each day, a subscriber has a 60% chance of ringing each
+  one for a chat. On market day, there's also a 90% chance of ringing each in the market's village.
+- News starts with one village's founders, travels only by telephone, and is passed on only the
+  first time that it's heard. Nobody rings the friend who first told them with it.
+
+**Subscribers**
+- Each village has six founders, who subscribe from the start.
+- A subscriber who lost at most a tenth of the month's calls, or made none, has an 11% chance of
+  persuading each friend. Someone who has left may be persuaded again later.
+- The report credits a new subscriber to all the friends who recommended it, however many it took.
+
+**What's shown**
+- The briefing and `routes` warn of calls that have no wired route, and of exchanges with no
+  operator. They then name the calls that are cut off: those between two staffed villages that have
+  a wired route, yet would be lost however quiet it is.
+- In `calls`, a village picks each try for which any route that's printed, wired or not, begins,
+  ends or passes there.
+- A lost call that had no wired route is put down to the direct line's missing wire.
 - "Turned away by reserves" counts each time that the three days' logs name each reserve, even if
   the call got through in the end.
-- Each day, a subscriber has a 60% chance of ringing each friend for a chat. On market day, there's
-  also a 90% chance of ringing each friend in the market's village.
-- People only ring friends who subscribe. News starts with one village's founders, travels only by
-  telephone, and is passed on only the first time that it's heard. Nobody rings the friend who first
-  told them with it.
-- A wire's idle share is of its circuits' time from 08:00 to 19:00, or to the end of the day's last
-  call if that's later. Its detour share is of the time that it was in use.
-- "Never needed" is the most that could go while every try that found its route clear still would.
-  A try on a later route needs the wire's reserve as well as its own circuit, and it takes a clear
-  route to find a callee engaged. So more can be needed than the peak.
-- For "never needed", each try is judged beside the calls that were really going on. So an unused
-  wire is never needed, even if taking it down would give some call a new first choice.
+- For a wire's idle share, a day runs from 08:00 to 19:00, or to the end of its last call if that's
+  later.
+- "Never needed" is the most that could go while every try that found its route clear still would,
+  beside the calls that were really going on. A try on a later route needs the wire's reserve as
+  well as its own circuit, and it takes a clear route to find a callee engaged, so more can be
+  needed than the peak. An unused wire is never needed, even if taking it down would give some call
+  a new first choice.
 - The gossip day's busiest moment is the first time in the whole day that the most circuits were in
   use, which can be before the news breaks.
-- A trial has last month's market and news, and the subscribers that it began with. It's free, and
-  works after the game is over.
 - Detours are said to have helped, or hurt, only if the number of lost calls and their share agree.
-- A subscriber who lost at most a tenth of the month's calls has an 11% chance of persuading each
-  friend. One who lost a quarter, and at least three, leaves, and may be persuaded again later.
-- A subscriber who made no calls recommends the telephone too, and never leaves.
-- The report credits a new subscriber to all the friends who recommended it, however many it took.
-- Each village has six founders, who subscribe from the start and never leave.
+- A trial shows the wires and exchanges as the report would have, and works after the game is over.
