@@ -4,7 +4,7 @@ import ./command
 import ./day { Community, DayPlan, Entry, News, Sequel }
 import ./game { Game }
 import ./network { Network }
-import ./people { Friendships, Person, everyone, residents }
+import ./people { Friendships, everyone, residents }
 import ./route { Route }
 import ./switchboard { Attempt, BlockedRoute, Obstacle }
 import ./valley { Link, Village }

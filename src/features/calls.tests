@@ -1,5 +1,4 @@
 // Picking a day's tries with `calls`.
-import ../session { Session }
 import ./player { answer_all, with_hub }
 
 test "a village picks the lost calls that the report blames on its exchange" {

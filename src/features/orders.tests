@@ -1,5 +1,4 @@
 // Giving orders, and listing them with `orders`.
-import ../game { Game }
 import ../session { Session }
 import ./player { answer_all }
 
